@@ -1,0 +1,49 @@
+// A rectangle of pixels, each inked or blank. x runs to the right and y runs down, both from 0.
+
+pub type Picture { pub readonly width: Size, pub readonly height: Size, pixels: List<Bool> }
+  claim @pixels.size == @width * @height
+
+pub fn Picture.blank(width: Size, height: Size) -> Picture {
+  claim result.width == width and result.height == height
+
+  Picture { width, height, pixels: List.filled(width * height, false) }
+}
+
+// Everything outside the picture is blank.
+pub fn Picture.has_ink(self, x: Int, y: Int) -> Bool {
+  0 <= x < @width and 0 <= y < @height and @pixels[y * @width + x]
+}
+
+// Makes a picture by asking whether each (x, y) is inked.
+pub fn Picture.traced(width: Size, height: Size, has_ink: fn(Int, Int) -> Bool) -> Picture {
+  claim result.width == width and result.height == height
+  claim every y in 0..height {
+    every x in 0..width { result.has_ink(x, y) == has_ink(x, y) }
+  }
+
+  pixels = List.filled_by(width * height, at => has_ink(at % width, at / width))
+  Picture { width, height, pixels }
+}
+
+// Reads rows of `#` and `.`, which are all as long as the first.
+pub fn Picture.of_rows(rows: [Str]) -> Picture {
+  Picture.traced(rows.first()?.size else 0, rows.size, (x, y) => rows[y][x] == '#')
+}
+
+pub fn Picture.row_text(self, y: Int) -> Text {
+  var text = ""
+  for x in 0..@width {
+    text.push(if @has_ink(x, y) { '#' } else { '.' })
+  }
+
+  text
+}
+
+// Gives the rows with a space between them, as in "#. .#".
+pub Picture is Shown {
+  fn text(self) -> Text { List.filled_by(@height, y => @row_text(y)).join(" ") }
+}
+
+expect "{Picture.of_rows(["#..", ".##"])}" == "#.. .##"
+expect "{Picture.blank(2, 1)}" == ".."
+expect not Picture.of_rows(["##", "##"]).has_ink(2, 0)
