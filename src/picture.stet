@@ -1,5 +1,9 @@
 // A rectangle of pixels, each inked or blank. x runs to the right and y runs down, both from 0.
 
+// The positions start..end along one axis.
+pub data Span { start: Int, end: Int }
+pub data Bounds { columns: Span, rows: Span }
+
 pub type Picture { pub readonly width: Size, pub readonly height: Size, pixels: List<Bool> }
   claim @pixels.size == @width * @height
 
@@ -30,6 +34,39 @@ pub fn Picture.of_rows(rows: [Str]) -> Picture {
   Picture.traced(rows.first()?.size else 0, rows.size, (x, y) => rows[y][x] == '#')
 }
 
+pub fn Picture.ink_count(self) -> Int { @pixels.count(is_inked => is_inked) }
+
+pub fn Picture.row_has_ink(self, y: Int) -> Bool {
+  for x in 0..@width {
+    if @has_ink(x, y) { return true }
+  }
+
+  false
+}
+
+pub fn Picture.column_has_ink(self, x: Int) -> Bool {
+  for y in 0..@height {
+    if @has_ink(x, y) { return true }
+  }
+
+  false
+}
+
+// The smallest rectangle that holds all the ink, or none if there isn't any.
+pub fn Picture.ink_bounds(self) -> Bounds? {
+  columns = try span_where(@width, x => @column_has_ink(x))
+  rows = try span_where(@height, y => @row_has_ink(y))
+  Bounds { columns, rows }
+}
+
+// The shortest span that has every position in 0..size that's wanted.
+fn span_where(size: Size, is_wanted: fn(Int) -> Bool) -> Span? {
+  var start = 0, end: Int = size
+  while start < end and not is_wanted(start) { start += 1 }
+  while start < end and not is_wanted(end - 1) { end -= 1 }
+  if start < end { Span { start, end } } else { none }
+}
+
 pub fn Picture.row_text(self, y: Int) -> Text {
   var text = ""
   for x in 0..@width {
@@ -47,3 +84,7 @@ pub Picture is Shown {
 expect "{Picture.of_rows(["#..", ".##"])}" == "#.. .##"
 expect "{Picture.blank(2, 1)}" == ".."
 expect not Picture.of_rows(["##", "##"]).has_ink(2, 0)
+expect Picture.blank(2, 2).ink_bounds() is none
+
+expect Picture.of_rows(["...", ".#.", "..#", "..."]).ink_bounds()
+  == Bounds { columns: Span { start: 1, end: 3 }, rows: Span { start: 1, end: 3 } }

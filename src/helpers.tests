@@ -1,0 +1,14 @@
+// Short ways to write pictures in tests.
+import ./picture { Picture }
+
+// Reads rows with a space between them, as in "#. .#".
+pub fn grid(rows: Str) -> Picture { Picture.of_rows(rows.words().list()) }
+
+pub type Small = Int where 1 <= it <= 8
+
+// Any picture of up to 8 by 8 pixels, for generated tests.
+pub data Sketch { width: Small, height: Small, bits: u64 }
+
+pub fn Sketch.picture(self) -> Picture {
+  Picture.traced(@width, @height, (x, y) => (@bits >> (y * @width + x)) & 1 == 1)
+}
