@@ -4,6 +4,20 @@
 pub data Span { start: Int, end: Int }
 pub data Bounds { columns: Span, rows: Span }
 
+// Which edges of a picture its ink touches.
+pub data Edges { left: Bool = false, right: Bool = false, top: Bool = false, bottom: Bool = false }
+
+pub fn Edges.includes(self, other: Edges) -> Bool {
+  (@left or not other.left)
+    and (@right or not other.right)
+    and (@top or not other.top)
+    and (@bottom or not other.bottom)
+}
+
+pub fn Edges.count(self) -> Int {
+  [@left, @right, @top, @bottom].count(is_touched => is_touched)
+}
+
 pub type Picture { pub readonly width: Size, pub readonly height: Size, pixels: List<Bool> }
   claim @pixels.size == @width * @height
 
@@ -34,9 +48,23 @@ pub fn Picture.of_rows(rows: [Str]) -> Picture {
   Picture.traced(rows.first()?.size else 0, rows.size, (x, y) => rows[y][x] == '#')
 }
 
+pub fn Picture.add_ink(edit self, x: Int, y: Int) {
+  require 0 <= x < @width, 0 <= y < @height
+  claim @width == old @width and @height == old @height and @has_ink(x, y)
+  claim every row in 0..@height {
+    every column in 0..@width {
+      if (old self).has_ink(column, row) { @has_ink(column, row) }
+    }
+  }
+
+  @pixels[y * @width + x] = true
+}
+
 pub fn Picture.ink_count(self) -> Int { @pixels.count(is_inked => is_inked) }
 
 pub fn Picture.row_has_ink(self, y: Int) -> Bool {
+  claim result == any x in 0..@width { @has_ink(x, y) }
+
   for x in 0..@width {
     if @has_ink(x, y) { return true }
   }
@@ -45,11 +73,24 @@ pub fn Picture.row_has_ink(self, y: Int) -> Bool {
 }
 
 pub fn Picture.column_has_ink(self, x: Int) -> Bool {
+  claim result == any y in 0..@height { @has_ink(x, y) }
+
   for y in 0..@height {
+    invariant every above in 0..y { not @has_ink(x, above) }
+
     if @has_ink(x, y) { return true }
   }
 
   false
+}
+
+pub fn Picture.edges(self) -> Edges {
+  Edges {
+    left: @column_has_ink(0),
+    right: @column_has_ink(@width - 1),
+    top: @row_has_ink(0),
+    bottom: @row_has_ink(@height - 1),
+  }
 }
 
 // The smallest rectangle that holds all the ink, or none if there isn't any.
