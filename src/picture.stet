@@ -2,6 +2,9 @@
 
 // The positions start..end along one axis.
 pub data Span { start: Int, end: Int }
+
+pub fn Span.size(self) -> Int { @end - @start }
+
 pub data Bounds { columns: Span, rows: Span }
 
 // Which edges of a picture its ink touches.
@@ -106,6 +109,12 @@ fn span_where(size: Size, is_wanted: fn(Int) -> Bool) -> Span? {
   while start < end and not is_wanted(start) { start += 1 }
   while start < end and not is_wanted(end - 1) { end -= 1 }
   if start < end { Span { start, end } } else { none }
+}
+
+pub fn Picture.crop(self, bounds: Bounds) -> Picture {
+  Picture.traced(bounds.columns.size(), bounds.rows.size(), (x, y) => {
+    @has_ink(bounds.columns.start + x, bounds.rows.start + y)
+  })
 }
 
 pub fn Picture.row_text(self, y: Int) -> Text {

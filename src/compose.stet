@@ -1,0 +1,153 @@
+// Draws an accented letter that the font lacks, from a letter and accents that it has.
+import unicode
+import ./accents { Accent, Place }
+import ./cell { Cell, centering }
+import ./font { Drawing, Font }
+import ./picture { Picture, Span }
+
+// `parts` are the characters that it was made from, with the letter first.
+pub data Composed { drawing: Drawing, parts: List<Char> }
+
+// An accent's picture, with no blank margin.
+data Mark { source: Char, picture: Picture, place: Place }
+
+pub fn compose(char: Char, font: Font, cell: Cell) -> Composed? {
+  if not unicode.is_letter(char) { return none }
+  (letter, combining) = split_accents(char, font)
+  if letter == char { return none }
+
+  var marks = List<Mark>()
+  for mark in combining {
+    marks.push(try find_mark(try accents.accent_on(letter, mark), font))
+  }
+
+  var base: Drawing = try font.get(letter)
+  if marks.any(mark => mark.place is :above) and accents.dotless(letter) is some(dotless) {
+    base = font.get(dotless) else without_dot(base)
+  }
+
+  if base.picture.ink_count() == 0 { return none }
+  Composed {
+    drawing: if marks.is_empty() { base } else { best_layout(trimmed(base), marks, cell) },
+    parts: [letter] + marks.map(mark => mark.source),
+  }
+}
+
+// Splits a character into a letter and its combining marks. The letter keeps any marks that the
+// font has already drawn on it, so ế is ê and an acute if there's an ê.
+fn split_accents(char: Char, font: Font) -> (Char, List<Char>) {
+  parts = unicode.nfd("{char}").char_list()
+  var letter = parts[0], used = 1
+  while used < parts.size {
+    accented = unicode.compose_chars(letter, parts[used]) else break
+    if not font.has(accented) { break }
+    letter = accented
+    used += 1
+  }
+
+  (letter, copy parts[used..])
+}
+
+fn find_mark(accent: Accent, font: Font) -> Mark? {
+  for source in [accent.mark] + accent.spares.char_list() {
+    drawing = font.get(source) else continue
+    ink = drawing.picture.ink_bounds() else continue
+    return Mark { source, picture: drawing.picture.crop(ink), place: accent.place }
+  }
+
+  none
+}
+
+// Drops the blank rows at the top and the bottom, and leaves the ink where it was.
+fn trimmed(drawing: Drawing) -> Drawing {
+  grid = drawing.picture
+  ink = grid.ink_bounds() else return drawing
+  Drawing {
+    picture: Picture.traced(grid.width, ink.rows.size(), (x, y) => {
+      grid.has_ink(x, ink.rows.start + y)
+    }),
+    descent: drawing.descent - (grid.height - ink.rows.end),
+  }
+}
+
+// Erases everything above the first blank row inside the letter.
+fn without_dot(letter: Drawing) -> Drawing {
+  Drawing { picture: grid, descent } = trimmed(letter)
+  gap = List.filled_by(grid.height, y => grid.row_has_ink(y)).find(false) else return letter
+  picture = Picture.traced(grid.width, grid.height, (x, y) => y > gap and grid.has_ink(x, y))
+  Drawing { picture, descent }
+}
+
+// Takes one row out of the longest run of identical rows above the baseline, as a small font does
+// to make room over a capital. Returns none if no row is repeated.
+fn shortened(letter: Drawing) -> Drawing? {
+  grid = letter.picture
+  var run = 0, longest = 0
+  var spare_row: Int? = none
+  for y in 1..min(grid.height, letter.ascent()) {
+    run = if grid.row_text(y) == grid.row_text(y - 1) { run + 1 } else { 0 }
+    if run > longest {
+      longest = run
+      spare_row = y
+    }
+  }
+
+  removed = try spare_row
+  picture = Picture.traced(grid.width, grid.height - 1, (x, y) => {
+    grid.has_ink(x, if y < removed { y } else { y + 1 })
+  })
+
+  Drawing { picture, descent: letter.descent }
+}
+
+// Chooses the layout that overhangs the cell least. It would rather shorten the letter than let an
+// accent touch it, but only by a quarter, so that a capital doesn't come to look like a small
+// letter.
+fn best_layout(letter: Drawing, marks: [Mark], cell: Cell) -> Drawing {
+  var heights: List<Drawing> = [letter]
+  for _ in 0..letter.ascent() / 4 {
+    heights.push(shortened(heights[heights.size - 1]) else break)
+  }
+
+  layouts = [1, 0].flat_map(gap => heights.map(base => stacked(base, marks, gap)))
+  layouts.min_by(layout => overhang(layout, cell)) else panic("there's a layout for each gap")
+}
+
+fn overhang(drawing: Drawing, cell: Cell) -> Int {
+  max(drawing.ascent() - cell.ascent, 0) + max(drawing.descent - (cell.height - cell.ascent), 0)
+}
+
+// A picture, and where its top left corner is from the letter's.
+data Layer { picture: Picture, left: Int, top: Int }
+
+// Adds the marks to a trimmed letter, each one outside those before it.
+fn stacked(letter: Drawing, marks: [Mark], gap: Int) -> Drawing {
+  grid = letter.picture
+  ink = grid.ink_bounds()?.columns else panic("a blank letter is never composed")
+  var layers: List<Layer> = [Layer { picture: grid, left: 0, top: 0 }]
+  var rows = Span { start: 0, end: grid.height }
+
+  // Both sides get the same margin, so that the letter is centered just as it is by itself.
+  var margin = 0
+  for mark in marks {
+    picture = mark.picture
+    centered = ink.start + centering(picture.width, ink.size())
+    (left, top) = match mark.place {
+      :above => (centered, rows.start - gap - picture.height)
+      :below => (centered, rows.end + gap)
+      :hanging => (centered, rows.end)
+      :hanging_right => (ink.end - picture.width, rows.end)
+      :shoulder => (ink.end, 1 - picture.height)
+    }
+
+    layers.push(Layer { picture, left, top })
+    rows = Span { start: min(rows.start, top), end: max(rows.end, top + picture.height) }
+    margin = max(margin, max(-left, left + picture.width - grid.width))
+  }
+
+  picture = Picture.traced(grid.width + 2 * margin, rows.size(), (x, y) => {
+    layers.any(layer => layer.picture.has_ink(x - margin - layer.left, rows.start + y - layer.top))
+  })
+
+  Drawing { picture, descent: letter.descent + rows.end - grid.height }
+}
