@@ -1,0 +1,76 @@
+// Fits every character that the font draws, or has the parts for, to the cell.
+import ./align { Offset }
+import ./cell { Cell }
+import ./compose
+import ./font { Drawing, Font }
+import ./lines
+import ./picture { Edges, Picture }
+
+// How a drawing was made to fit the cell.
+pub type Fit = aligned(nudge: Offset, clipped: Picture) | resized(lines.Kind)
+
+pub type Glyph {
+  pub readonly picture: Picture,   // the size of the cell
+  pub readonly drawing: Picture,   // as it was before it was fitted
+  pub readonly parts: List<Char>,  // what it was composed from, or empty if the font draws it
+  pub readonly fit: Fit,
+  pub readonly joins: Edges,  // the edges that anything shown for this character has to touch
+}
+  claim @picture.edges().includes(@joins)
+
+fn Glyph.new(char: Char, drawing: Drawing, take parts: List<Char>, cell: Cell) -> Glyph {
+  claim result.picture.width == cell.width and result.picture.height == cell.height
+  claim keeps_joins(result, char, drawing)
+
+  grid = drawing.picture
+  if lines.kind_of(char) is some(kind) {
+    picture = lines.resize(kind, grid, cell)
+    return Glyph { picture, drawing: grid, parts, fit: :resized(kind), joins: grid.edges() }
+  }
+
+  align.Aligned { picture, nudge, clipped } = align.align(drawing, cell)
+  Glyph { picture, drawing: grid, parts, fit: :aligned(nudge, clipped), joins: Edges {} }
+}
+
+pub fn Glyph.line_kind(self) -> lines.Kind? {
+  if @fit is :resized(kind) { kind } else { none }
+}
+
+pub fn Glyph.clipped_count(self) -> Int {
+  match @fit {
+    :aligned(_, clipped) => clipped.ink_count()
+    :resized(_) => 0
+  }
+}
+
+spec fn keeps_joins(glyph: Glyph, char: Char, drawing: Drawing) -> Bool {
+  lines.kind_of(char) is none or glyph.joins == drawing.picture.edges()
+}
+
+pub type Glyphs = Map<Char, Glyph>
+
+// All the accented letters of Latin, Greek and Cyrillic are in this range.
+const first_accented: u32 = 0xc0
+const last_accented: u32 = 0x1fff
+
+pub fn collect(font: Font, cell: Cell) -> Glyphs {
+  claim every char, drawing in font {
+    result.has(char) and keeps_joins(result[char], char, drawing)
+  }
+
+  claim every _, glyph in result {
+    glyph.picture.width == cell.width and glyph.picture.height == cell.height
+  }
+
+  var glyphs = Map<Char, Glyph>()
+  for code in first_accented..=last_accented {
+    char = Char.of(code) else panic("the range has no surrogates")
+    if font.has(char) { continue }
+    if compose.compose(char, font, cell) is some(composed) {
+      glyphs[char] = Glyph(char, composed.drawing, composed.parts, cell)
+    }
+  }
+
+  for char, drawing in font { glyphs[char] = Glyph(char, drawing, [], cell) }
+  glyphs
+}
