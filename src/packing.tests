@@ -1,0 +1,100 @@
+import ./cell { Cell }
+import ./font
+import ./glyphs as glyph_set
+import ./required as required_list
+import ./samples
+
+// The Latin A and the Cyrillic А are drawn alike, and the W is too wide for the cell.
+const letters = """
+  chars ?   A   U+0410 B   C   D   W     U+0001
+        #.. .#. .#.    ##. ..# #.# ##### .##
+  """
+
+fn packed(slot_count: SlotCount, sample: Str, pins: Str = "", font_text: Str = letters) -> Packing {
+  var usage = Map<Char, Int>()
+  samples.count_line(edit usage, sample, 1)
+  drawings = font.parse(font_text)
+  height = cell.Side.of(drawings.value_at(0).picture.height) else panic("test fonts are small")
+  request = Request {
+    slot_count,
+    required: required_list.parse(pins),
+    usage,
+    replacements: ['\u{fffd}', '?'],
+  }
+
+  pack(glyph_set.collect(drawings, Cell { width: 3, height, ascent: height }), request)
+}
+
+// The characters that show their own pictures in each slot, with a space after each slot.
+fn Packing.layout(self) -> Text {
+  List
+    .filled_by(@slots.pictures.size, slot => {
+      owners = @entries.keys().filter(char => @entries[char] == Entry { slot }).sorted()
+      owners.map(char => "{char}").join("")
+    })
+    .join(" ")
+}
+
+test "slots go to the pictures that are printed most, after the replacement" {
+  packing = packed(3, "BDDDCC")
+  expect packing.layout() == "? D C"
+  expect packing.entries['B'] == Entry { slot: 0, stand_in: '?' }
+}
+
+test "characters that look alike share a slot, and pool their uses" {
+  expect packed(2, "AAААBBB").layout() == "? AА"
+}
+
+test "spare slots go in order of code point, with clipped and unprintable characters last" {
+  expect packed(8, "").layout() == "? AА B C D \u{1} W "
+}
+
+test "a character that the font lacks shows the replacement" {
+  expect packed(8, "☃").entries['☃'] == Entry { slot: 0, stand_in: '?' }
+}
+
+test "required characters keep their slots, whatever is printed" {
+  expect packed(3, "DDDCC", "0 B").layout() == "B ? D"
+  expect packed(3, "", "2 A\n0 U+0410").layout() == "А ? A"
+  expect packed(2, "", "0 A\n0 U+0410").layout() == "AА ?"
+}
+
+test "the second choice of replacement serves when the first has no room" {
+  with_both = "{letters}\nchars U+FFFD\n..."
+  expect packed(2, "", "0 ?", with_both).replacement == '\u{fffd}'
+  expect packed(2, "", "0 ? A", with_both).replacement == '?'
+}
+
+test "what can't be done is refused" {
+  expect packed(4, "", "0 Z") fails Refusal.not_drawn('Z')
+  expect packed(4, "", "4 A") fails Refusal.outside_table('A', 4)
+  expect packed(4, "", "1 A\n1 B") fails Refusal.slot_taken('B', 1)
+  expect packed(1, "", "0 A") fails Refusal.no_replacement(_)
+  expect packed(4, "", "", "chars A\n#") fails Refusal.no_replacement(_)
+}
+
+table Letter | char: Char | shape: Int {
+  latin_a    | 'A'        | 0
+  cyrillic_a | 'А'        | 0
+  b          | 'B'        | 1
+  c          | 'C'        | 2
+  d          | 'D'        | 3
+}
+
+type FewSlots = Int where 1 <= it <= 5
+
+test "no slot is wasted, and no picture loses to one that's printed less" (
+  sample: List<Letter>,
+  slot_count: FewSlots,
+) {
+  packing = packed(slot_count, sample.map(letter => "{letter.char}").join(""))
+  winners = Letter.all.filter(letter => packing.entries[letter.char].stand_in is none)
+  expect Set.of(winners.map(letter => letter.shape)).size >= min(slot_count - 1, 4)
+
+  for winner in winners {
+    for loser in Letter.all.filter(letter => not winners.has(letter)) {
+      expect sample.count(used => used.shape == winner.shape)
+        >= sample.count(used => used.shape == loser.shape)
+    }
+  }
+}

@@ -1,0 +1,61 @@
+// The console's fixed table of pictures. A slot that has been filled never changes.
+import ./picture { Picture }
+
+// The header that's written holds a slot's number in 16 bits.
+pub type SlotCount = Int where 1 <= it <= 65_536
+
+pub type Slots {
+  pub readonly pictures: List<Picture?>,
+  homes: Map<Picture, Size>,  // the first slot that each picture was put in
+  first_free: Size,           // every slot before this one is filled
+}
+  claim every picture, slot in @homes { @holds(slot, picture) }
+
+pub spec fn Slots.holds(self, slot: Int, picture: Picture) -> Bool {
+  0 <= slot < @pictures.size and @pictures[slot] == picture
+}
+
+// Whether this is the same table as `earlier`, with at most some empty slots filled.
+pub spec fn Slots.extends(self, earlier: Slots) -> Bool {
+  @pictures.size == earlier.pictures.size
+    and every slot, held in earlier.pictures { held is none or @pictures[slot] == held }
+}
+
+pub fn Slots.new(count: SlotCount) -> Slots {
+  claim result.pictures.size == count
+
+  Slots { pictures: List.filled_by(count, _ => none), homes: Map(), first_free: 0 }
+}
+
+pub fn Slots.find(self, picture: Picture) -> Size? {
+  claim if result is some(slot) { @holds(slot, picture) }
+
+  @homes.get(picture)
+}
+
+// Returns false if the slot holds some other picture.
+pub fn Slots.pin(edit self, slot: Size, picture: Picture) -> Bool {
+  require slot < @pictures.size
+  claim @extends(old self) and result == @holds(slot, picture)
+
+  if @pictures[slot] is some(held) { return held == picture }
+  @pictures[slot] = picture
+  if not @homes.has(picture) { @homes[picture] = slot }
+  true
+}
+
+// Gives the picture the lowest empty slot, unless it has one already. Returns none if it has to go
+// without.
+pub fn Slots.award(edit self, picture: Picture) -> Size? {
+  claim @extends(old self)
+  claim if result is some(slot) { @holds(slot, picture) }
+
+  if @find(picture) is some(home) { return home }
+  while @first_free < @pictures.size {
+    slot = @first_free
+    @first_free += 1
+    if @pin(slot, picture) { return slot }
+  }
+
+  none
+}
