@@ -1,5 +1,6 @@
 // Decides which pictures get slots, and which slot each character shows.
 import ./glyphs { Glyph, Glyphs }
+import ./lookalikes
 import ./picture { Picture }
 import ./required { Required }
 import ./samples { Usage }
@@ -119,7 +120,9 @@ fn award_by_demand(edit slots: Slots, glyphs: Glyphs, usage: Usage) {
 fn by_demand(glyphs: Glyphs, usage: Usage) -> List<Char> {
   var demand = Map<Picture, Int>()
   for char, count in usage {
-    if glyphs.get(char) is some(glyph) { demand.get_or_insert(glyph.picture, 0) += count }
+    // A character that the font lacks needs its best lookalike to have a slot.
+    wanted = ([char] + lookalikes.of(char)).first_where(each => glyphs.has(each)) else continue
+    demand.get_or_insert(glyphs[wanted].picture, 0) += count
   }
 
   ranks = glyphs.map((char, glyph) => {
@@ -141,6 +144,11 @@ fn entry_for(char: Char, slots: Slots, glyphs: Glyphs, replacement: Resident) ->
 
   if glyphs.get(char) is some(glyph) and slots.find(glyph.picture) is some(slot) {
     return Entry { slot }
+  }
+
+  for similar in lookalikes.of(char) {
+    glyph = glyphs.get(similar) else continue
+    if slots.find(glyph.picture) is some(slot) { return Entry { slot, stand_in: similar } }
   }
 
   Entry { slot: replacement.slot, stand_in: replacement.char }

@@ -53,6 +53,18 @@ test "a character that the font lacks shows the replacement" {
   expect packed(8, "☃").entries['☃'] == Entry { slot: 0, stand_in: '?' }
 }
 
+test "a character with no slot shows the best lookalike that has one" {
+  accented = "chars ? e ê ế\n#.. .#. ##. ..#"
+  expect packed(3, "eê", font_text: accented).entries['ế'].stand_in == 'ê'
+  expect packed(2, "e", font_text: accented).entries['ế'].stand_in == 'e'
+  expect packed(1, "e", font_text: accented).entries['ế'].stand_in == '?'
+}
+
+test "the uses of a character that the font lacks count for its lookalike" {
+  packing = packed(2, "ĐĐB")
+  expect packing.layout() == "? D" and packing.entries['Đ'] == Entry { slot: 1, stand_in: 'D' }
+}
+
 test "required characters keep their slots, whatever is printed" {
   expect packed(3, "DDDCC", "0 B").layout() == "B ? D"
   expect packed(3, "", "2 A\n0 U+0410").layout() == "А ? A"
