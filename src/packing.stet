@@ -1,7 +1,7 @@
 // Decides which pictures get slots, and which slot each character shows.
 import ./glyphs { Glyph, Glyphs }
 import ./lookalikes
-import ./picture { Picture }
+import ./picture { Edges, Picture }
 import ./required { Required }
 import ./samples { Usage }
 import ./slots { SlotCount, Slots }
@@ -29,6 +29,7 @@ pub type Refusal =
   | outside_table(Char, Size)
   | slot_taken(Char, Size)
   | no_replacement(List<Char>)
+  | no_room_for_line(Char)
 
 pub fn Refusal.message(self) -> Text {
   match self {
@@ -42,12 +43,20 @@ pub fn Refusal.message(self) -> Text {
       "the font lacks the replacement character ({names}), or no slot is left for it; "
         + "name another with --replacement"
     }
+    :no_room_for_line(char) => {
+      "no slot is left for {label(char)}, or for a line that touches the same edges of the cell"
+    }
   }
 }
 
 // Whether the entry's slot holds the picture that the entry says it does.
 spec fn is_truthful(entry: Entry, char: Char, slots: Slots, glyphs: Glyphs) -> Bool {
   glyphs.get(entry.stand_in else char) is some(shown) and slots.holds(entry.slot, shown.picture)
+}
+
+// Whether the entry's slot holds a picture that touches all these edges.
+spec fn touches(entry: Entry, edges: Edges, slots: Slots) -> Bool {
+  slots.pictures.get(entry.slot) is some(some(shown)) and shown.edges().includes(edges)
 }
 
 pub fn pack(glyphs: Glyphs, request: Request) -> Packing {
@@ -61,18 +70,27 @@ pub fn pack(glyphs: Glyphs, request: Request) -> Packing {
   }
 
   claim if succeeds {
-    every char, _ in glyphs { result.entries.has(char) }
+    every char, glyph in glyphs {
+      result.entries.has(char) and touches(result.entries[char], glyph.joins, result.slots)
+    }
   }
 
   var slots = Slots(request.slot_count)
   pin_required(edit slots, request.required, glyphs)
+  reserve_lines(edit slots, glyphs, request.usage)
   replacement = reserve_replacement(edit slots, request.replacements, glyphs)
   award_by_demand(edit slots, glyphs, request.usage)
 
+  lines = resident_lines(slots, glyphs)
   var entries = Map<Char, Entry>()
-  for char, _ in glyphs { entries[char] = entry_for(char, slots, glyphs, replacement) }
   for char, _ in request.usage {
-    if not glyphs.has(char) { entries[char] = entry_for(char, slots, glyphs, replacement) }
+    if not glyphs.has(char) {
+      entries[char] = entry_for(char, slots, glyphs, lines, replacement.char)
+    }
+  }
+
+  for char, _ in glyphs {
+    entries[char] = entry_for(char, slots, glyphs, lines, replacement.char)
   }
 
   // Required characters that look alike may be in several slots, and each keeps its own.
@@ -90,6 +108,34 @@ fn pin_required(edit slots: Slots, required: Required, glyphs: Glyphs) {
     glyph = glyphs.get(char) else fail Refusal.not_drawn(char)
     if slot >= slots.pictures.size { fail Refusal.outside_table(char, slot) }
     if not slots.pin(slot, glyph.picture) { fail Refusal.slot_taken(char, slot) }
+  }
+}
+
+// The line-drawing characters whose own pictures are in the table, in order of code point.
+fn resident_lines(slots: Slots, glyphs: Glyphs) -> List<Char> {
+  glyphs
+    .filter_map((char, glyph) => {
+      if glyph.line_kind() is none or slots.find(glyph.picture) is none { return none }
+      char
+    })
+    .sorted()
+}
+
+// Makes sure that each line-drawing character has a stand-in that touches all of its edges. Those
+// that touch the most edges go first, so that one cross usually serves them all.
+fn reserve_lines(edit slots: Slots, glyphs: Glyphs, usage: Usage) {
+  claim slots.extends(old slots)
+
+  ranks = glyphs.filter_map((char, glyph) => {
+    is_stroke = (try glyph.line_kind()) is :stroke
+    (-glyph.joins.count(), not is_stroke, -(usage.get(char) else 0), char)
+  })
+
+  var offered = resident_lines(slots, glyphs).map(char => glyphs[char].picture.edges())
+  for (_, _, _, char) in ranks.sorted() {
+    glyph = glyphs[char]
+    if glyph.joins.count() == 0 or offered.any(edges => edges.includes(glyph.joins)) { continue }
+    if slots.award(glyph.picture) is not none { offered.push(glyph.picture.edges()) }
   }
 }
 
@@ -137,19 +183,35 @@ fn is_last_resort(char: Char, glyph: Glyph) -> Bool {
   glyph.clipped_count() > 0 or not (char == ' ' or source.is_visible(char))
 }
 
-fn entry_for(char: Char, slots: Slots, glyphs: Glyphs, replacement: Resident) -> Entry {
-  claim if is_truthful(Entry { slot: replacement.slot }, replacement.char, slots, glyphs) {
-    is_truthful(result, char, slots, glyphs)
+// Shows the character's own picture if it can, or else the first stand-in that's in the table and
+// touches the character's edges.
+fn entry_for(char: Char, slots: Slots, glyphs: Glyphs, lines: [Char], replacement: Char) -> Entry {
+  claim if succeeds { is_truthful(result, char, slots, glyphs) }
+  claim if succeeds and glyphs.has(char) { touches(result, glyphs[char].joins, slots) }
+
+  var joins = Edges {}, stand_ins = lookalikes.of(char)
+  if glyphs.get(char) is some(own) {
+    if slots.find(own.picture) is some(slot) { return Entry { slot } }
+    joins = own.joins
+    if joins.count() > 0 { stand_ins += most_like(own, lines, glyphs) }
   }
 
-  if glyphs.get(char) is some(glyph) and slots.find(glyph.picture) is some(slot) {
-    return Entry { slot }
+  for stand_in in stand_ins + [replacement] {
+    glyph = glyphs.get(stand_in) else continue
+    slot = slots.find(glyph.picture) else continue
+    if glyph.picture.edges().includes(joins) { return Entry { slot, stand_in } }
   }
 
-  for similar in lookalikes.of(char) {
-    glyph = glyphs.get(similar) else continue
-    if slots.find(glyph.picture) is some(slot) { return Entry { slot, stand_in: similar } }
-  }
+  fail Refusal.no_room_for_line(char)
+}
 
-  Entry { slot: replacement.slot, stand_in: replacement.char }
+// Prefers a stroke for a stroke and a block for a block, then fewer edges, then closer pixels.
+fn most_like(glyph: Glyph, lines: [Char], glyphs: Glyphs) -> List<Char> {
+  ranks = lines.map(char => {
+    other = glyphs[char]
+    is_unlike = (other.line_kind() == :stroke) != (glyph.line_kind() == :stroke)
+    (is_unlike, other.picture.edges().count(), other.picture.difference(glyph.picture), char)
+  })
+
+  ranks.sorted().map(rank => rank.3)
 }

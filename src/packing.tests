@@ -85,6 +85,40 @@ test "what can't be done is refused" {
   expect packed(4, "", "", "chars A\n#") fails Refusal.no_replacement(_)
 }
 
+const boxes = """
+  chars ?   +   ─   │   ┌   ╔   ├   ┼   █   ▀
+        ... ... ... .#. ... ... .#. .#. ### ###
+        ... .#. ### .#. .## .## .## ### ### ###
+        #.. ... ... .#. .#. .## .#. .#. ### ...
+  """
+
+fn stand_in_for(char: Char, slot_count: SlotCount, sample: Str) -> Char? {
+  packed(slot_count, sample, font_text: boxes).entries[char].stand_in
+}
+
+test "one slot is kept for a cross, unless a required line will do" {
+  expect packed(3, "+++──", font_text: boxes).layout() == "┼ ? +"
+  expect packed(3, "+++──", "2 █", boxes).layout() == "? + █"
+}
+
+test "a font with no cross keeps a slot for each line that nothing else can stand in for" {
+  plain = "chars ? ─ │ ╴ a\n... ... .#. ... ...\n... ### .#. ##. .#.\n#.. ... .#. ... ..."
+  expect packed(4, "a", font_text: plain).layout() == "─ │ ? a"
+}
+
+test "a line with no slot shows the closest line that touches its edges" {
+  expect stand_in_for('╔', 4, "┌├") == '┌'
+  expect stand_in_for('╔', 4, "─├") == '├'
+  expect stand_in_for('╔', 4, "─+") == '┼'  // The plus doesn't reach the edges.
+  expect stand_in_for('▀', 3, "█") == '█'
+}
+
+test "a line that the font lacks may be shown in ASCII" { expect stand_in_for('╝', 3, "╝") == '+' }
+
+test "a table with no room for a line is refused" {
+  expect packed(2, "", "0 ? ─", boxes) fails Refusal.no_room_for_line('│')
+}
+
 table Letter | char: Char | shape: Int {
   latin_a    | 'A'        | 0
   cyrillic_a | 'А'        | 0

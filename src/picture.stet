@@ -65,6 +65,18 @@ pub fn Picture.add_ink(edit self, x: Int, y: Int) {
 
 pub fn Picture.ink_count(self) -> Int { @pixels.count(is_inked => is_inked) }
 
+// The number of pixels in which two pictures of the same size differ.
+pub fn Picture.difference(self, other: Picture) -> Int {
+  require @width == other.width, @height == other.height
+
+  var count = 0
+  for at, is_inked in @pixels {
+    if is_inked != other.pixels[at] { count += 1 }
+  }
+
+  count
+}
+
 pub fn Picture.row_has_ink(self, y: Int) -> Bool {
   claim result == any x in 0..@width { @has_ink(x, y) }
 
