@@ -24,6 +24,16 @@ pub data Packing {
   replacement_slot: Size,
 }
 
+// The characters that show their own pictures in each slot, in order of code point.
+pub fn Packing.owners(self) -> List<List<Char>> {
+  var owners = List.filled(@slots.pictures.size, List<Char>())
+  for char in @entries.keys().sorted() {
+    if @entries[char] is Entry { slot, stand_in: none } { owners[slot].push(char) }
+  }
+
+  owners
+}
+
 pub type Refusal =
   | not_drawn(Char)
   | outside_table(Char, Size)

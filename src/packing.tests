@@ -27,12 +27,7 @@ fn packed(slot_count: SlotCount, sample: Str, pins: Str = "", font_text: Str = l
 
 // The characters that show their own pictures in each slot, with a space after each slot.
 fn Packing.layout(self) -> Text {
-  List
-    .filled_by(@slots.pictures.size, slot => {
-      owners = @entries.keys().filter(char => @entries[char] == Entry { slot }).sorted()
-      owners.map(char => "{char}").join("")
-    })
-    .join(" ")
+  @owners().map(owners => owners.map(char => "{char}").join("")).join(" ")
 }
 
 test "slots go to the pictures that are printed most, after the replacement" {
