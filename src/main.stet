@@ -1,28 +1,144 @@
-// The command: it reads the files, and leaves every decision to the other modules.
+// The command: it reads and writes the files, and leaves every decision to the other modules.
 import cli
+import file_changes
 import io
 import system
+import ./cell { Cell, CellSize }
+import ./export
 import ./font
+import ./glyphs
+import ./packing { Request }
+import ./report
+import ./required
+import ./samples { Usage }
+import ./slots { SlotCount }
 import ./source { Mistake }
 
 // Fits a large bitmap font into a small table of equally sized glyphs.
 data Options {
   font: cli.File,  // the font, drawn as text grids
+  samples: List<cli.File>,  // text that the console will print, in UTF-8
+  out: cli.File,  // the folder for glyphs.bin, lookup.bin, font.h and report.txt
+  cell: CellSize = CellSize { width: 8, height: 16 },  // the size of every glyph
+  descent: u16?,  // rows below the baseline, if the font shouldn't just be centered
+  slots: SlotCount = 256,  // how many glyphs the table has
+  required: cli.File?,  // a list of characters and the slots that they must have
+  replacement: Text?,  // what to show when nothing is like a character, if not U+FFFD or ?
+}
+  where descent is none or descent is some(rows) and rows <= cell.height,
+    "--descent is more than the cell's height"
+
+Options is cli.Cli {
+  font as "FONT",
+  samples as "SAMPLE",
+  out as "-o --out FOLDER",
+  cell as "--cell WxH",
+  descent as "--descent ROWS",
+  required as "--require FILE",
+  replacement as "--replacement CHAR"
 }
 
-Options is cli.Cli { font as "FONT" }
-
 // The ways that a run can fail. Each one holds the message for the user.
-type Failure = refused(Text) | read_failed(Text)
+type Failure = refused(Text) | bad_option(Text) | read_failed(Text) | write_failed(Text)
+
+fn mistake_in(file: cli.File, mistake: Mistake) -> Failure {
+  :refused("{file.text()}:{mistake.line}: {mistake.message}")
+}
 
 fn load<T: Owned>(file: cli.File, parse: fn([u8]) -> T fails Mistake) -> T {
   contents = io.reader(file.path()).read_all() catch e { fail Failure.read_failed("{e}") }
-  parse(contents) catch e { fail Failure.refused("{file.text()}:{e.line}: {e.message}") }
+  parse(contents) catch mistake { fail mistake_in(file, mistake) }
+}
+
+// Samples are read a line at a time, since they may be long logs.
+fn count_samples(files: [cli.File]) -> Usage {
+  var usage = Map<Char, Int>()
+  for file in files {
+    var line = 0
+    io.reader(file.path()).each_line(system.no_limit, bytes => {
+      line += 1
+      samples.count_line(edit usage, bytes, line)
+    }) catch e {
+      fail match e {
+        Mistake(mistake) => mistake_in(file, mistake)
+        io.Error(error) => Failure.read_failed("{error}")
+      }
+    }
+  }
+
+  usage
+}
+
+fn replacements(option: Text?) -> List<Char> {
+  name = option else return ['\u{fffd}', '?']
+  [
+    source.parse_char(name)
+      else fail Failure.bad_option("--replacement must be a character or U+XXXX"),
+  ]
+}
+
+data Output { name: Str, contents: List<u8> }
+
+fn refuse_overwriting(inputs: [cli.File], folder: Path, outputs: [Output]) {
+  for output in outputs {
+    for input in inputs {
+      if io.is_same_file(input.path(), "{folder}/{output.name}") {
+        fail Failure.bad_option("{input.text()} is an input, and would be overwritten")
+      }
+    }
+  }
+}
+
+// The files only make sense together. So none is replaced until all are written, and runs that
+// share a folder take turns.
+fn save(path: Path, outputs: [Output]) {
+  folder = io.Folder.open_or_create(path)
+  _lock = folder.lock()
+  usual_mode = file_changes.SaveOptions { mode: 0o666 }
+  file_changes.save_many(batch => {
+    for output in outputs {
+      batch.stage(folder, output.name, usual_mode, add => add(output.contents))
+    }
+  })
 }
 
 fn run(options: Options) {
+  choices = replacements(options.replacement)
   drawings = load(options.font, contents => font.parse(contents))
-  Console.print(drawings.size.with_noun("character", "characters"))
+  request = Request {
+    slot_count: options.slots,
+    required: if options.required is some(file) {
+      load(file, contents => required.parse(contents))
+    } else {
+      Map()
+    },
+    usage: count_samples(options.samples),
+    replacements: choices,
+  }
+
+  var cell = Cell.centered_on(drawings, options.cell)
+  if options.descent is some(rows) { cell.ascent = cell.height - rows }
+  fitted = glyphs.collect(drawings, cell)
+  packed = packing.pack(fitted, request) catch refusal { fail Failure.refused(refusal.message()) }
+  outputs = [
+    Output { name: "glyphs.bin", contents: export.glyph_table(packed, cell) },
+    Output { name: "lookup.bin", contents: export.lookup_table(packed) },
+    Output { name: "font.h", contents: export.c_header(packed, cell).into_bytes() },
+    Output {
+      name: "report.txt",
+      contents: report.write(packed, fitted, request.usage, cell).into_bytes(),
+    },
+  ]
+
+  var inputs = [options.font] + options.samples
+  if options.required is some(file) { inputs.push(file) }
+  {
+    refuse_overwriting(inputs, options.out.path(), outputs)
+    save(options.out.path(), outputs)
+    io.with_stdout(add => add(report.summary(packed, fitted, request.usage)))
+  } catch io.Error(e) {
+    fail Failure.write_failed("{e}")
+  }
 }
 
 // Prints the message on standard error, with any control characters escaped, and returns the code.
@@ -35,7 +151,8 @@ fn main() -> u8 {
   run(options) catch failure {
     return match failure {
       :refused(message) => report_error(1, message)
-      :read_failed(message) => report_error(2, message)
+      :bad_option(message) | :read_failed(message) => report_error(2, message)
+      :write_failed(message) => report_error(3, message)
     }
   }
 

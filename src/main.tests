@@ -1,17 +1,94 @@
 // These tests run the real main on a simulated machine.
-import server/scenarios { CommandResult, run_command }
+import server/scenarios {
+  CommandResult, check_concurrent, read_file, read_file_bytes, run_command, write_file,
+}
 
 // Runs a test's commands on a machine that starts with these files.
 fn with_tool(scene: fn()) {
-  scenarios.run(main, autostart: false, files: [("font", "chars a\n#\n"), ("bad", "#\n")], scene)
+  files: [(Str, [u8])] = [
+    ("font", "chars ? a b c\n#. .# ## .."),
+    ("log", "bb\nc\n"),
+    ("more", "\u{1b}[1mcc"),
+    ("pins", "2 a"),
+    ("bad", "#\n"),
+    ("binary", [10, 255]),
+  ]
+
+  scenarios.run(main, autostart: false, files: files, scene)
 }
 
-test "a font is read, or else the run says why not" with scenarios {
+const small = "font log -o out --cell 2x1 --slots 3"
+
+fn failure(exit_code: Int, message: Str) -> CommandResult {
+  CommandResult { exit_code, stderr: "bigfont: {message}\n" }
+}
+
+fn outputs() -> List<List<u8>?> {
+  ["glyphs.bin", "lookup.bin", "font.h", "report.txt"].map(name => read_file_bytes("out/{name}"))
+}
+
+fn glyph_bytes(arguments: Str) -> List<u8> {
+  expect run_command(arguments).exit_code == 0
+  read_file_bytes("out/glyphs.bin") else panic("a run that succeeds writes the table")
+}
+
+test "a run writes its four files, and prints a summary" with scenarios {
   with_tool(() => {
-    expect run_command("font") == CommandResult { stdout: "1 character\n" }
-    expect run_command("bad")
-      == CommandResult { exit_code: 1, stderr: "bigfont: bad:1: expected `chars` before a grid\n" }
-    expect run_command("x")
-      == CommandResult { exit_code: 2, stderr: "bigfont: \"x\": no such file or folder\n" }
+    summary = "Slots: 3 of 3 filled\nCharacters: 3 shown (0 composed, 0 clipped), 1 substituted\n"
+      + "Samples: 3 printed, 0 substituted\n"
+    expect run_command(small) == CommandResult { stdout: summary }
+    expect outputs().all(file => file is not none)
+    expect read_file("out/report.txt") is some(text) and text.contains("U+0061 a -> U+003F ?")
   })
+}
+
+test "each option changes the table" with scenarios {
+  with_tool(() => {
+    expect glyph_bytes(small) == [0x80, 0xc0, 0]
+    expect glyph_bytes("{small} more") == [0x80, 0, 0xc0]
+    expect glyph_bytes("{small} --require pins") == [0x80, 0xc0, 0x40]
+    expect glyph_bytes("{small} --replacement U+61") == [0x40, 0xc0, 0]
+    expect glyph_bytes("font -o out --slots 1 --cell 4x3") == [0, 0x40, 0]
+    expect glyph_bytes("font -o out --slots 1 --cell 4x3 --descent 0") == [0, 0, 0x40]
+    expect glyph_bytes("font -o out").size == 256 * 16
+  })
+}
+
+test "a run that's refused says why, and changes no file" with scenarios {
+  with_tool(() => {
+    _ = glyph_bytes(small)
+    before = outputs()
+    expect run_command("bad -o out") == failure(1, "bad:1: expected `chars` before a grid")
+    expect run_command("font binary -o out") == failure(1, "binary:2: the line isn't UTF-8")
+    expect run_command("font -o out --require bad")
+      == failure(1, "bad:1: expected a slot such as 65 or 0x41, but found `#`")
+    expect run_command("font -o out --require pins --slots 2")
+      == failure(1, "U+0061 a is required in slot 2, which is past the last")
+    expect run_command(each("x -o out", "font x -o out", "font -o out --require x"))
+      == failure(2, "\"x\": no such file or folder")
+    expect run_command("font -o out --replacement ab")
+      == failure(2, "--replacement must be a character or U+XXXX")
+    for option in ["--slots 0", "--slots 65537", "--cell 8", "--cell 0x8", "--descent 17"] {
+      expect run_command("font -o out {option}").exit_code == 2
+    }
+
+    expect outputs() == before
+  })
+}
+
+test "an input is never overwritten" with scenarios {
+  with_tool(() => {
+    write_file("report.txt", "abc")
+    expect run_command("font report.txt -o .")
+      == failure(2, "report.txt is an input, and would be overwritten")
+    expect read_file("report.txt") == "abc" and read_file("glyphs.bin") is none
+  })
+}
+
+test "output that can't be written has an exit code of its own" with scenarios {
+  with_tool(() => { expect run_command("font -o log").exit_code == 3 })
+}
+
+test "two runs into one folder don't mix their files" with scenarios {
+  with_tool(() => check_concurrent(small, "{small} --require pins"))
 }
