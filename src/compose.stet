@@ -1,6 +1,6 @@
 // Draws an accented letter that the font lacks, from a letter and accents that it has.
 import unicode
-import ./accents { Accent, Place }
+import ./accents { Accent }
 import ./cell { Cell, centering }
 import ./font { Drawing, Font }
 import ./picture { Picture, Span }
@@ -9,7 +9,7 @@ import ./picture { Picture, Span }
 pub data Composed { drawing: Drawing, parts: List<Char> }
 
 // An accent's picture, with no blank margin.
-data Mark { source: Char, picture: Picture, place: Place }
+data Mark { source: Char, picture: Picture, accent: Accent }
 
 pub fn compose(char: Char, font: Font, cell: Cell) -> Composed? {
   if not unicode.is_letter(char) { return none }
@@ -22,7 +22,7 @@ pub fn compose(char: Char, font: Font, cell: Cell) -> Composed? {
   }
 
   var base: Drawing = try font.get(letter)
-  if marks.any(mark => mark.place is :above) and accents.dotless(letter) is some(dotless) {
+  if marks.any(mark => mark.accent.place is :above) and accents.dotless(letter) is some(dotless) {
     base = font.get(dotless) else without_dot(base)
   }
 
@@ -52,7 +52,7 @@ fn find_mark(accent: Accent, font: Font) -> Mark? {
   for source in [accent.mark] + accent.spares.char_list() {
     drawing = font.get(source) else continue
     ink = drawing.picture.ink_bounds() else continue
-    return Mark { source, picture: drawing.picture.crop(ink), place: accent.place }
+    return Mark { source, picture: drawing.picture.crop(ink), accent }
   }
 
   none
@@ -131,8 +131,11 @@ fn stacked(letter: Drawing, marks: [Mark], gap: Int) -> Drawing {
   var margin = 0
   for mark in marks {
     picture = mark.picture
-    centered = ink.start + centering(picture.width, ink.size())
-    (left, top) = match mark.place {
+
+    // If an acute can't be centered exactly, it goes to the right, with its foot over the middle.
+    lean = if mark.accent is :acute | :double_acute { 1 } else { 0 }
+    centered = ink.start + centering(picture.width, ink.size() + lean)
+    (left, top) = match mark.accent.place {
       :above => (centered, rows.start - gap - picture.height)
       :below => (centered, rows.end + gap)
       :hanging => (centered, rows.end)

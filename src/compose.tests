@@ -23,7 +23,7 @@ fn parts_of(char: Char) -> List<Char>? {
 }
 
 test "each accent goes in its place" {
-  expect shown('ó', 5) == grid("..#.. .#... ..... .###. .###.")
+  expect shown('ó', 5) == grid("...#. ..#.. ..... .###. .###.")
   expect shown('ǫ', 2, 2) == grid(".###. .###. ..#.. ..##.")
   expect shown('ơ', 2) == grid(".#### .###.")
   expect shown('ȩ', 1, 2, extra: "chars e\n###") == grid(".###. ..#.. .##..")
@@ -33,7 +33,7 @@ test "each accent goes in its place" {
 
 test "an accent can be wider than its letter, and accents stack" {
   expect shown('ō', 4) == grid("##### ..... .###. .###.")
-  expect shown('ṓ', 7) == grid("..#.. .#... ..... ##### ..... .###. .###.")
+  expect shown('ṓ', 7) == grid("...#. ..#.. ..... ##### ..... .###. .###.")
 }
 
 test "an i loses its dot, but only to an accent above it" {
