@@ -182,15 +182,17 @@ fn by_demand(glyphs: Glyphs, usage: Usage) -> List<Char> {
   }
 
   ranks = glyphs.map((char, glyph) => {
-    (-(demand.get(glyph.picture) else 0), is_last_resort(char, glyph), char)
+    (-(demand.get(glyph.picture) else 0), tie_break(char, glyph), char)
   })
 
   ranks.sorted().map(rank => rank.2)
 }
 
-// Between equals, a slot is better spent on a whole, printable character.
-fn is_last_resort(char: Char, glyph: Glyph) -> Bool {
-  glyph.clipped_count() > 0 or not (char == ' ' or source.is_visible(char))
+// Between equals, a slot is better spent on a whole, printable character. A composed one comes
+// next, since it can fall back on its letter.
+fn tie_break(char: Char, glyph: Glyph) -> Int {
+  if glyph.clipped_count() > 0 or not (char == ' ' or source.is_visible(char)) { return 2 }
+  if glyph.parts.is_empty() { 0 } else { 1 }
 }
 
 // Shows the character's own picture if it can, or else the first stand-in that's in the table and

@@ -44,6 +44,11 @@ test "spare slots go in order of code point, with clipped and unprintable charac
   expect packed(8, "").layout() == "? AА B C D \u{1} W "
 }
 
+test "a spare slot goes to a drawn character before a composed one" {
+  drawn = "chars ? n ~ Ж\n... ... ... #.#\n... ... ... .#.\n#.. ### .#. #.#"
+  expect packed(5, "", font_text: drawn).layout() == "? n ~ Ж ñ"
+}
+
 test "a character that the font lacks shows the replacement" {
   expect packed(8, "☃").entries['☃'] == Entry { slot: 0, stand_in: '?' }
 }
