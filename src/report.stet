@@ -32,6 +32,7 @@ pub fn write(packing: Packing, glyphs: Glyphs, usage: Usage, cell: Cell) -> Text
     section("Substituted, and in the samples", printed_substitutions(packing, glyphs, usage)),
     section("Clipped pixels, marked x", shown.flat_map(char => clipping(char, glyphs[char]))),
     section("Nudged into the cell", shown.filter_map(char => nudging(char, glyphs[char]))),
+    section("Lines resized", shown.filter_map(char => resizing(char, glyphs[char], cell))),
     section("Composed", shown.filter_map(char => composition(char, glyphs[char]))),
     section("Shared slots", sharing(packing)),
     section("Substituted, and not in the samples", other_substitutions(packing, usage)),
@@ -103,6 +104,15 @@ fn nudging(char: Char, glyph: Glyph) -> Text? {
     .filter(move => move.0 > 0)
     .map(((distance, direction)) => "{distance} {direction}")
   if moves.is_empty() { none } else { "{label(char)} moved {moves.join(" and ")}" }
+}
+
+fn resizing(char: Char, glyph: Glyph, cell: Cell) -> Text? {
+  grid = glyph.drawing
+  if glyph.line_kind() is none or (grid.width, grid.height) == (cell.width, cell.height) {
+    return none
+  }
+
+  "{label(char)} was {grid.width}x{grid.height}"
 }
 
 fn composition(char: Char, glyph: Glyph) -> Text? {

@@ -8,13 +8,13 @@ const drawn = """
         ##. ... ...    ... ##.## #.. .#. ..# ...
         .#. ##. ##.    .## .###. ... ... ... ...
   descent 1
-  chars _
-        ###
+  chars _   █
+        ### #
   """
 
 const expected = """
-  Slots: 5 of 5 filled
-  Characters: 6 shown (1 composed, 1 clipped), 8 substituted
+  Slots: 6 of 6 filled
+  Characters: 7 shown (1 composed, 1 clipped), 8 substituted
   Samples: 13 printed, 4 substituted
   Cell: 3x3, with a descent of 0
   Replacement: U+003F ?, which any unknown character also shows
@@ -32,11 +32,14 @@ const expected = """
   == Nudged into the cell ==
   U+005F _ moved 1 up
 
+  == Lines resized ==
+  U+2588 █ was 1x1
+
   == Composed ==
   U+00F1 ñ = U+006E n + U+007E ~
 
   == Shared slots ==
-  0x01: U+006E n, U+043F п
+  0x02: U+006E n, U+043F п
 
   == Substituted, and not in the samples ==
   U+0078..U+007A -> U+003F ?
@@ -44,11 +47,11 @@ const expected = """
   U+1EF9 ỹ -> U+003F ?
 
   == The table ==
-  0x00     0x01     0x02     0x03     0x04
-  U+003F   U+006E   U+005F   U+00F1   U+0057
-  ...      ...      ...      ##.      ...
-  ##.      ...      ...      ...      #.#
-  .#.      ##.      ###      ##.      ###
+  0x00     0x01     0x02     0x03     0x04     0x05
+  U+2588   U+003F   U+006E   U+005F   U+00F1   U+0057
+  ###      ...      ...      ...      ##.      ...
+  ###      ##.      ...      ...      ...      #.#
+  ###      .#.      ##.      ###      ##.      ###
 
   """
 
@@ -58,7 +61,7 @@ test "the report tells of every kind of change" {
   var usage = Map<Char, Int>()
   samples.count_line(edit usage, "nnпWW__ññ☃☃ń!", 1)
   packed =
-    packing.pack(glyphs, Request { slot_count: 5, required: Map(), usage, replacements: ['?'] })
+    packing.pack(glyphs, Request { slot_count: 6, required: Map(), usage, replacements: ['?'] })
   expect write(packed, glyphs, usage, cell) == expected
 }
 
