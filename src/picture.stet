@@ -108,6 +108,34 @@ pub fn Picture.edges(self) -> Edges {
   }
 }
 
+// The claims elsewhere speak of `edges` and `includes`. This says what those mean in pixels.
+pub proof fn edges_are_ink(after: Picture, before: Picture) {
+  require after.edges().includes(before.edges())
+  claim every y in 0..before.height {
+    if before.has_ink(0, y) {
+      any row in 0..after.height { after.has_ink(0, row) }
+    }
+  }
+
+  claim every y in 0..before.height {
+    if before.has_ink(before.width - 1, y) {
+      any row in 0..after.height { after.has_ink(after.width - 1, row) }
+    }
+  }
+
+  claim every x in 0..before.width {
+    if before.has_ink(x, 0) {
+      any column in 0..after.width { after.has_ink(column, 0) }
+    }
+  }
+
+  claim every x in 0..before.width {
+    if before.has_ink(x, before.height - 1) {
+      any column in 0..after.width { after.has_ink(column, after.height - 1) }
+    }
+  }
+}
+
 // The smallest rectangle that holds all the ink, or none if there isn't any.
 pub fn Picture.ink_bounds(self) -> Bounds? {
   columns = try span_where(@width, x => @column_has_ink(x))
