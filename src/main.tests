@@ -89,6 +89,15 @@ test "output that can't be written has an exit code of its own" with scenarios {
   with_tool(() => { expect run_command("font -o log").exit_code == 3 })
 }
 
+test "if the last file can't be written, the others aren't replaced" with scenarios {
+  with_tool(() => {
+    write_file("out/glyphs.bin", "old")
+    write_file("out/report.txt/inside", "This makes report.txt a folder.")
+    expect run_command(small).exit_code == 3
+    expect read_file("out/glyphs.bin") == "old" and read_file("out/lookup.bin") is none
+  })
+}
+
 test "two runs into one folder don't mix their files" with scenarios {
   with_tool(() => check_concurrent(small, "{small} --require pins"))
 }
