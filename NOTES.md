@@ -17,3 +17,27 @@
 6. Apart from the slots that are kept back, a picture that my samples print more often never loses
    its slot to one that they print less often.
 7. A run that's refused changes no file, and no run overwrites one of its inputs.
+
+## Other rules that a user would notice
+- An ordinary character is never scaled. Its grid is centered and put on the baseline. Ink that
+  overhangs is nudged in, even off the baseline, and is clipped only if it's larger than the cell.
+- The report shows clipping only for characters whose own pictures are in the table.
+- The line-drawing characters are U+2500 to U+259F, U+2320, U+2321, U+239B to U+23BD and U+1FB00 to
+  U+1FBAF. Strokes are extended or shortened, blocks and diagonals are scaled, and shades repeat.
+- Latin, Greek and Cyrillic letters are composed, if Unicode splits them into a letter and accents
+  (so not ø or ł). An accent is the font's combining mark, or else a spacing one such as `^`.
+- In a low cell, a composed letter loses repeated rows, up to a quarter of its height, and then the
+  gap under its accent. An i or a j loses its dot. A caron is always on top, even in ď and ť.
+- Samples are counted a code point at a time, as a kernel would look them up, with no normalizing.
+  Control characters and terminal escape sequences aren't counted. Bytes that aren't UTF-8 are refused.
+- Characters with the same picture pool their uses. The uses of a character that the font lacks count
+  for its best lookalike.
+- After the required slots, the lowest empty ones go to the lines that are kept back, the
+  replacement, and then the rest by usage. Ties and spare slots go to drawn characters, then composed
+  ones, then clipped or unprintable ones, each in order of code point.
+- A character with no slot shows the first of these that has one: a lookalike (ế as ê and then e, ╔ as
+  ┌), the other case, for a line the closest line that touches its edges, and last the replacement.
+- The replacement always has a slot. `?` serves if U+FFFD isn't in the font or has no room.
+- A required character that can't be drawn or composed is refused. Two may have one slot only if
+  their pixels match, and one character can't have two slots.
+- A cell's side is at most 65,535. That and the most slots are what 16 bits can hold.

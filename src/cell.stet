@@ -1,7 +1,7 @@
 // The one cell that every glyph is fitted to.
 import ./font { Font }
 
-// The header that's written holds each side in 16 bits.
+// A kernel can keep each side in 16 bits.
 pub type Side = Int where 1 <= it <= 65_535
 
 pub data CellSize { width: Side, height: Side }
