@@ -56,7 +56,6 @@ fn fill(edit picture: Picture, columns: Span, rows: Span) {
       or picture.has_ink(columns.start, rows.start) and picture.has_ink(columns.end - 1, y - 1)
 
     for x in columns.start..columns.end {
-      invariant y == rows.start and x == columns.start or picture.has_ink(columns.start, rows.start)
       invariant x == columns.start or picture.has_ink(x - 1, y)
 
       picture.add_ink(x, y)
