@@ -59,14 +59,32 @@ pub fn Refusal.message(self) -> Text {
   }
 }
 
+pub spec fn holds_own(slots: Slots, slot: Int, char: Char, glyphs: Glyphs) -> Bool {
+  glyphs.get(char) is some(glyph) and slots.holds(slot, glyph.picture)
+}
+
 // Whether the entry's slot holds the picture that the entry says it does.
 spec fn is_truthful(entry: Entry, char: Char, slots: Slots, glyphs: Glyphs) -> Bool {
-  glyphs.get(entry.stand_in else char) is some(shown) and slots.holds(entry.slot, shown.picture)
+  holds_own(slots, entry.slot, entry.stand_in else char, glyphs)
+}
+
+// Whether the character's own picture is anywhere in the table.
+pub spec fn is_resident(char: Char, slots: Slots, glyphs: Glyphs) -> Bool {
+  glyphs.get(char) is some(glyph) and slots.has(glyph.picture)
 }
 
 // Whether the entry's slot holds a picture that touches all these edges.
 spec fn touches(entry: Entry, edges: Edges, slots: Slots) -> Bool {
   slots.pictures.get(entry.slot) is some(some(shown)) and shown.edges().includes(edges)
+}
+
+// Whether the entry is truthful, has a stand-in just when the character's own picture isn't in the
+// table, and keeps the character's edges.
+pub spec fn is_right(entry: Entry, char: Char, slots: Slots, glyphs: Glyphs) -> Bool {
+  opaque
+  is_truthful(entry, char, slots, glyphs)
+    and (entry.stand_in is none) == is_resident(char, slots, glyphs)
+    and (not glyphs.has(char) or touches(entry, glyphs[char].joins, slots))
 }
 
 pub fn pack(glyphs: Glyphs, request: Request) -> Packing {
@@ -76,13 +94,19 @@ pub fn pack(glyphs: Glyphs, request: Request) -> Packing {
   }
 
   claim if succeeds {
-    every char, entry in result.entries { is_truthful(entry, char, result.slots, glyphs) }
+    every char, entry in result.entries { is_right(entry, char, result.slots, glyphs) }
   }
 
   claim if succeeds {
-    every char, glyph in glyphs {
-      result.entries.has(char) and touches(result.entries[char], glyph.joins, result.slots)
+    every char: Char {
+      result.entries.has(char) == (glyphs.has(char) or request.usage.has(char))
     }
+  }
+
+  // A code point with no entry is shown by this slot, so it has to be in the table too.
+  claim if succeeds {
+    request.replacements.has(result.replacement)
+      and holds_own(result.slots, result.replacement_slot, result.replacement, glyphs)
   }
 
   var slots = Slots(request.slot_count)
@@ -91,27 +115,73 @@ pub fn pack(glyphs: Glyphs, request: Request) -> Packing {
   replacement = reserve_replacement(edit slots, request.replacements, glyphs)
   award_by_demand(edit slots, glyphs, request.usage)
 
+  entries = all_entries(slots, glyphs, request, replacement.char)
+  Packing { slots, entries, replacement: replacement.char, replacement_slot: replacement.slot }
+}
+
+fn all_entries(
+  slots: Slots,
+  glyphs: Glyphs,
+  request: Request,
+  replacement: Char,
+) -> Map<Char, Entry> {
+  proved require every char, slot in request.required { holds_own(slots, slot, char, glyphs) }
+  claim if succeeds {
+    every char, slot in request.required { result.get(char) == Entry { slot } }
+  }
+
+  claim if succeeds {
+    every char, entry in result { is_right(entry, char, slots, glyphs) }
+  }
+
+  claim if succeeds {
+    every char: Char {
+      result.has(char) == (glyphs.has(char) or request.usage.has(char))
+    }
+  }
+
   lines = resident_lines(slots, glyphs)
   var entries = Map<Char, Entry>()
   for char, _ in request.usage {
+    invariant every done, entry in entries { is_right(entry, done, slots, glyphs) }
+    invariant every other: Char {
+      entries.has(other)
+        == (request.usage.has(other) and not glyphs.has(other) and not _rest.has(other))
+    }
+
     if not glyphs.has(char) {
-      entries[char] = entry_for(char, slots, glyphs, lines, replacement.char)
+      entries[char] = entry_for(char, slots, glyphs, lines, replacement)
     }
   }
 
   for char, _ in glyphs {
-    entries[char] = entry_for(char, slots, glyphs, lines, replacement.char)
+    invariant every done, entry in entries { is_right(entry, done, slots, glyphs) }
+    invariant every other: Char {
+      entries.has(other)
+        == if glyphs.has(other) { not _rest.has(other) } else { request.usage.has(other) }
+    }
+
+    entries[char] = entry_for(char, slots, glyphs, lines, replacement)
   }
 
   // Required characters that look alike may be in several slots, and each keeps its own.
-  for char, slot in request.required { entries[char] = Entry { slot } }
-  Packing { slots, entries, replacement: replacement.char, replacement_slot: replacement.slot }
+  for char, slot in request.required {
+    invariant every done, entry in entries { is_right(entry, done, slots, glyphs) }
+    invariant every other: Char {
+      entries.has(other) == (glyphs.has(other) or request.usage.has(other))
+    }
+
+    prove is_right(Entry { slot }, char, slots, glyphs)
+    entries[char] = Entry { slot }
+  }
+
+  entries
 }
 
 fn pin_required(edit slots: Slots, required: Required, glyphs: Glyphs) {
   claim slots.extends(old slots)
   claim if succeeds {
-    every char, slot in required { glyphs.has(char) and slots.holds(slot, glyphs[char].picture) }
+    every char, slot in required { holds_own(slots, slot, char, glyphs) }
   }
 
   for char, slot in required {
@@ -155,7 +225,7 @@ data Resident { char: Char, slot: Size }
 fn reserve_replacement(edit slots: Slots, choices: [Char], glyphs: Glyphs) -> Resident {
   claim slots.extends(old slots)
   claim if succeeds {
-    is_truthful(Entry { slot: result.slot }, result.char, slots, glyphs)
+    choices.has(result.char) and holds_own(slots, result.slot, result.char, glyphs)
   }
 
   for char in choices {
@@ -199,6 +269,10 @@ fn tie_break(char: Char, glyph: Glyph) -> Int {
 // touches the character's edges.
 fn entry_for(char: Char, slots: Slots, glyphs: Glyphs, lines: [Char], replacement: Char) -> Entry {
   claim if succeeds { is_truthful(result, char, slots, glyphs) }
+  claim if succeeds {
+    (result.stand_in is none) == is_resident(char, slots, glyphs)
+  }
+
   claim if succeeds and glyphs.has(char) { touches(result, glyphs[char].joins, slots) }
 
   var joins = Edges {}, stand_ins = lookalikes.of(char)

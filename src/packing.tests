@@ -71,6 +71,11 @@ test "required characters keep their slots, whatever is printed" {
   expect packed(2, "", "0 A\n0 U+0410").layout() == "AА ?"
 }
 
+test "an unknown character shows the replacement, wherever that was put" {
+  expect packed(4, "", "3 ?").replacement_slot == 3
+  expect packed(4, "", "0 A B").replacement_slot == 2
+}
+
 test "the second choice of replacement serves when the first has no room" {
   with_both = "{letters}\nchars U+FFFD\n..."
   expect packed(2, "", "0 ?", with_both).replacement == '\u{fffd}'

@@ -10,9 +10,18 @@ pub type Slots {
   first_free: Size,           // every slot before this one is filled
 }
   claim every picture, slot in @homes { @holds(slot, picture) }
+  claim every held in @pictures {
+    held is none or held is some(picture) and @homes.has(picture)
+  }
 
 pub spec fn Slots.holds(self, slot: Int, picture: Picture) -> Bool {
   0 <= slot < @pictures.size and @pictures[slot] == picture
+}
+
+pub spec fn Slots.has(self, picture: Picture) -> Bool {
+  claim result == any slot in 0..@pictures.size { @holds(slot, picture) }
+
+  @homes.has(picture)
 }
 
 // Whether this is the same table as `earlier`, with at most some empty slots filled.
@@ -28,7 +37,7 @@ pub fn Slots.new(count: SlotCount) -> Slots {
 }
 
 pub fn Slots.find(self, picture: Picture) -> Size? {
-  claim if result is some(slot) { @holds(slot, picture) }
+  claim if result is some(slot) { @holds(slot, picture) } else { not @has(picture) }
 
   @homes.get(picture)
 }
