@@ -5,6 +5,8 @@ pub data Span { start: Int, end: Int }
 
 pub fn Span.size(self) -> Int { @end - @start }
 
+pub spec fn Span.has(self, at: Int) -> Bool { @start <= at < @end }
+
 pub data Bounds { columns: Span, rows: Span }
 
 // Which edges of a picture its ink touches.
@@ -28,6 +30,11 @@ pub fn Picture.blank(width: Size, height: Size) -> Picture {
   claim result.width == width and result.height == height
 
   Picture { width, height, pixels: List.filled(width * height, false) }
+}
+
+// This is `has_ink` for a claim's numbers, which have no limit.
+pub spec fn Picture.is_inked(self, x: Int, y: Int) -> Bool {
+  0 <= x < @width and 0 <= y < @height and @has_ink(x, y)
 }
 
 // Everything outside the picture is blank.
@@ -136,8 +143,29 @@ pub proof fn edges_are_ink(after: Picture, before: Picture) {
   }
 }
 
+// Whether the bounds hold all the ink, and have some on each of their sides.
+pub spec fn Picture.is_bounded_by(self, ink: Bounds) -> Bool {
+  0 <= ink.columns.start < ink.columns.end <= @width
+    and 0 <= ink.rows.start < ink.rows.end <= @height
+    and (any y in 0..@height { @has_ink(ink.columns.start, y) })
+    and (any y in 0..@height { @has_ink(ink.columns.end - 1, y) })
+    and (any x in 0..@width { @has_ink(x, ink.rows.start) })
+    and (any x in 0..@width { @has_ink(x, ink.rows.end - 1) })
+    and every y in 0..@height {
+      every x in 0..@width { not @has_ink(x, y) or ink.columns.has(x) and ink.rows.has(y) }
+    }
+}
+
+pub spec fn Picture.is_blank(self) -> Bool {
+  every y in 0..@height {
+    every x in 0..@width { not @has_ink(x, y) }
+  }
+}
+
 // The smallest rectangle that holds all the ink, or none if there isn't any.
 pub fn Picture.ink_bounds(self) -> Bounds? {
+  claim if result is some(ink) { @is_bounded_by(ink) } else { @is_blank() }
+
   columns = try span_where(@width, x => @column_has_ink(x))
   rows = try span_where(@height, y => @row_has_ink(y))
   Bounds { columns, rows }
@@ -145,6 +173,14 @@ pub fn Picture.ink_bounds(self) -> Bounds? {
 
 // The shortest span that has every position in 0..size that's wanted.
 fn span_where(size: Size, is_wanted: fn(Int) -> Bool) -> Span? {
+  claim if result is some(span) {
+    0 <= span.start < span.end <= size and is_wanted(span.start) and is_wanted(span.end - 1)
+  }
+
+  claim every at in 0..size {
+    if is_wanted(at) { result is some(span) and span.has(at) }
+  }
+
   var start = 0, end: Int = size
   while start < end and not is_wanted(start) { start += 1 }
   while start < end and not is_wanted(end - 1) { end -= 1 }
