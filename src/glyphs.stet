@@ -19,8 +19,7 @@ pub type Glyph {
   claim @picture.edges().includes(@joins)
 
 fn Glyph.new(char: Char, drawing: Drawing, take parts: List<Char>, cell: Cell) -> Glyph {
-  claim result.picture.width == cell.width and result.picture.height == cell.height
-  claim keeps_joins(result, char, drawing)
+  claim is_fitted(result, char, drawing, cell) and result.parts == parts
 
   grid = drawing.picture
   if lines.kind_of(char) is some(kind) {
@@ -43,8 +42,27 @@ pub fn Glyph.clipped_count(self) -> Int {
   }
 }
 
-spec fn keeps_joins(glyph: Glyph, char: Char, drawing: Drawing) -> Bool {
-  lines.kind_of(char) is none or glyph.joins == drawing.picture.edges()
+// Whether the glyph is this drawing in the cell, with a true record of how it got there.
+pub spec fn is_fitted(glyph: Glyph, char: Char, drawing: Drawing, cell: Cell) -> Bool {
+  opaque
+  glyph.picture.width == cell.width
+    and glyph.picture.height == cell.height
+    and glyph.drawing == drawing.picture
+    and match glyph.fit {
+      :aligned(nudge, clipped) => not lines.is_line(char)
+        and glyph.joins == Edges {}
+        and align.is_aligned(glyph.picture, nudge, clipped, drawing, cell)
+      :resized(kind) => lines.is_line(char)
+        and lines.kind_of(char) == kind
+        and glyph.joins == drawing.picture.edges()
+        and lines.is_resized(glyph.picture, kind, drawing.picture, cell)
+    }
+}
+
+pub spec fn is_composed(glyph: Glyph, char: Char, font: Font, cell: Cell) -> Bool {
+  compose.compose(char, font, cell) is some(composed)
+    and is_fitted(glyph, char, composed.drawing, cell)
+    and glyph.parts == composed.parts
 }
 
 pub type Glyphs = Map<Char, Glyph>
@@ -55,8 +73,13 @@ const last_accented: u32 = 0x1fff
 
 pub fn collect(font: Font, cell: Cell) -> Glyphs {
   claim every char, drawing in font {
-    result.has(char) and keeps_joins(result[char], char, drawing)
+    result.has(char)
+      and is_fitted(result[char], char, drawing, cell)
+      and result[char].parts.is_empty()
   }
+
+  // Any other glyph was composed, and is fitted in the same way.
+  claim every char, glyph in result { font.has(char) or is_composed(glyph, char, font, cell) }
 
   claim every _, glyph in result {
     glyph.picture.width == cell.width and glyph.picture.height == cell.height

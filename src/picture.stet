@@ -27,7 +27,7 @@ pub type Picture { pub readonly width: Size, pub readonly height: Size, pixels: 
   claim @pixels.size == @width * @height
 
 pub fn Picture.blank(width: Size, height: Size) -> Picture {
-  claim result.width == width and result.height == height
+  claim result.width == width and result.height == height and result.is_blank()
 
   Picture { width, height, pixels: List.filled(width * height, false) }
 }
@@ -63,7 +63,7 @@ pub fn Picture.add_ink(edit self, x: Int, y: Int) {
   claim @width == old @width and @height == old @height and @has_ink(x, y)
   claim every row in 0..@height {
     every column in 0..@width {
-      if (old self).has_ink(column, row) { @has_ink(column, row) }
+      @has_ink(column, row) == ((old self).has_ink(column, row) or column == x and row == y)
     }
   }
 
