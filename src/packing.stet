@@ -22,6 +22,7 @@ pub data Packing {
   entries: Map<Char, Entry>,  // for every character that has a glyph or is in the samples
   replacement: Char,
   replacement_slot: Size,
+  kept_lines: ProofOnly<List<Char>>,  // the lines that were kept back to stand in for others
 }
 
 // The characters that show their own pictures in each slot, in order of code point.
@@ -87,6 +88,55 @@ pub spec fn is_right(entry: Entry, char: Char, slots: Slots, glyphs: Glyphs) -> 
     and (not glyphs.has(char) or touches(entry, glyphs[char].joins, slots))
 }
 
+// How often the samples call for a picture, by all the characters that have it.
+pub spec fn demand_for(picture: Picture, glyphs: Glyphs, usage: Usage) -> Int {
+  usage.entry_list().sum(used => if wants(used.key, picture, glyphs) { used.value } else { 0 })
+}
+
+spec fn wants(char: Char, picture: Picture, glyphs: Glyphs) -> Bool {
+  best_drawn(char, glyphs) is some(wanted)
+    and glyphs.get(wanted) is some(glyph)
+    and glyph.picture == picture
+}
+
+spec fn is_picture_of(char: Char, picture: Picture, glyphs: Glyphs) -> Bool {
+  glyphs.get(char) is some(glyph) and glyph.picture == picture
+}
+
+spec fn is_required(picture: Picture, required: Required, glyphs: Glyphs) -> Bool {
+  any char, _ in required { is_picture_of(char, picture, glyphs) }
+}
+
+// Whether the picture would have a slot even if no sample printed it.
+spec fn is_kept_back(
+  picture: Picture,
+  packing: Packing,
+  required: Required,
+  glyphs: Glyphs,
+) -> Bool {
+  is_required(picture, required, glyphs)
+    or is_picture_of(packing.replacement, picture, glyphs)
+    or any char in packing.kept_lines { is_picture_of(char, picture, glyphs) }
+}
+
+// Whether each of these lines touches an edge, and none could be shown by one before it.
+spec fn are_needed(lines: [Char], glyphs: Glyphs) -> Bool {
+  (every char in lines { glyphs.has(char) and glyphs[char].joins != Edges {} })
+    and every later in 0..lines.size {
+      every earlier in 0..later {
+        not glyphs[lines[earlier]].picture.edges().includes(glyphs[lines[later]].joins)
+      }
+    }
+}
+
+// Whether no picture that went without a slot is in more demand than this one.
+spec fn is_deserving(picture: Picture, slots: Slots, glyphs: Glyphs, usage: Usage) -> Bool {
+  every _, loser in glyphs {
+    slots.has(loser.picture)
+      or demand_for(picture, glyphs, usage) >= demand_for(loser.picture, glyphs, usage)
+  }
+}
+
 pub fn pack(glyphs: Glyphs, request: Request) -> Packing {
   claim if succeeds { result.slots.pictures.size == request.slot_count }
   claim if succeeds {
@@ -109,14 +159,35 @@ pub fn pack(glyphs: Glyphs, request: Request) -> Packing {
       and holds_own(result.slots, result.replacement_slot, result.replacement, glyphs)
   }
 
+  // Apart from those that are kept back, no picture has a slot that a more wanted one could use.
+  claim if succeeds { are_needed(result.kept_lines, glyphs) }
+  claim if succeeds {
+    every picture: Picture {
+      if result.slots.has(picture) and not is_kept_back(picture, result, request.required, glyphs) {
+        is_deserving(picture, result.slots, glyphs, request.usage)
+      }
+    }
+  }
+
+  // No glyph goes without while a slot is empty.
+  claim if succeeds {
+    result.slots.is_full() or every _, glyph in glyphs { result.slots.has(glyph.picture) }
+  }
+
   var slots = Slots(request.slot_count)
   pin_required(edit slots, request.required, glyphs)
-  reserve_lines(edit slots, glyphs, request.usage)
+  kept_lines = reserve_lines(edit slots, glyphs, request.usage)
   replacement = reserve_replacement(edit slots, request.replacements, glyphs)
   award_by_demand(edit slots, glyphs, request.usage)
 
   entries = all_entries(slots, glyphs, request, replacement.char)
-  Packing { slots, entries, replacement: replacement.char, replacement_slot: replacement.slot }
+  Packing {
+    slots,
+    entries,
+    replacement: replacement.char,
+    replacement_slot: replacement.slot,
+    kept_lines,
+  }
 }
 
 fn all_entries(
@@ -184,6 +255,12 @@ fn pin_required(edit slots: Slots, required: Required, glyphs: Glyphs) {
     every char, slot in required { holds_own(slots, slot, char, glyphs) }
   }
 
+  claim if succeeds {
+    every picture: Picture {
+      not slots.has(picture) or (old slots).has(picture) or is_required(picture, required, glyphs)
+    }
+  }
+
   for char, slot in required {
     glyph = glyphs.get(char) else fail Refusal.not_drawn(char)
     if slot >= slots.pictures.size { fail Refusal.outside_table(char, slot) }
@@ -203,8 +280,13 @@ fn resident_lines(slots: Slots, glyphs: Glyphs) -> List<Char> {
 
 // Makes sure that each line-drawing character has a stand-in that touches all of its edges. Those
 // that touch the most edges go first, so that one cross usually serves them all.
-fn reserve_lines(edit slots: Slots, glyphs: Glyphs, usage: Usage) {
-  claim slots.extends(old slots)
+fn reserve_lines(edit slots: Slots, glyphs: Glyphs, usage: Usage) -> ProofOnly<List<Char>> {
+  claim slots.extends(old slots) and are_needed(result, glyphs)
+  claim every picture: Picture {
+    not slots.has(picture)
+      or (old slots).has(picture)
+      or any char in result { is_picture_of(char, picture, glyphs) }
+  }
 
   ranks = glyphs.filter_map((char, glyph) => {
     is_stroke = (try glyph.line_kind()) is :stroke
@@ -212,11 +294,25 @@ fn reserve_lines(edit slots: Slots, glyphs: Glyphs, usage: Usage) {
   })
 
   var offered = resident_lines(slots, glyphs).map(char => glyphs[char].picture.edges())
+  spec var kept = List<Char>()
   for (_, _, _, char) in ranks.sorted() {
+    invariant are_needed(kept, glyphs)
+    invariant every line in kept { offered.has(glyphs[line].picture.edges()) }
+    invariant every picture: Picture {
+      not slots.has(picture)
+        or (old slots).has(picture)
+        or any line in kept { is_picture_of(line, picture, glyphs) }
+    }
+
     glyph = glyphs[char]
     if glyph.joins.count() == 0 or offered.any(edges => edges.includes(glyph.joins)) { continue }
-    if slots.award(glyph.picture) is not none { offered.push(glyph.picture.edges()) }
+    if slots.award(glyph.picture) is not none {
+      offered.push(glyph.picture.edges())
+      spec kept = kept + [char]
+    }
   }
+
+  proof_only(kept)
 }
 
 // A character whose own picture is in the table.
@@ -228,7 +324,17 @@ fn reserve_replacement(edit slots: Slots, choices: [Char], glyphs: Glyphs) -> Re
     choices.has(result.char) and holds_own(slots, result.slot, result.char, glyphs)
   }
 
+  claim if succeeds {
+    every picture: Picture {
+      not slots.has(picture)
+        or (old slots).has(picture)
+        or is_picture_of(result.char, picture, glyphs)
+    }
+  }
+
   for char in choices {
+    invariant every picture: Picture { slots.has(picture) == (old slots).has(picture) }
+
     glyph = glyphs.get(char) else continue
     if slots.award(glyph.picture) is some(slot) { return Resident { char, slot } }
   }
@@ -238,19 +344,63 @@ fn reserve_replacement(edit slots: Slots, choices: [Char], glyphs: Glyphs) -> Re
 
 fn award_by_demand(edit slots: Slots, glyphs: Glyphs, usage: Usage) {
   claim slots.extends(old slots)
+  claim slots.is_full() or every _, glyph in glyphs { slots.has(glyph.picture) }
+  claim every picture: Picture {
+    not slots.has(picture)
+      or (old slots).has(picture)
+      or is_deserving(picture, slots, glyphs, usage)
+  }
 
-  for char in by_demand(glyphs, usage) { _ = slots.award(glyphs[char].picture) }
+  order = by_demand(glyphs, usage)
+  for at, char in order {
+    invariant slots.extends(old slots)
+    invariant slots.is_full() or every done in 0..at { slots.has(glyphs[order[done]].picture) }
+    invariant every picture: Picture {
+      not slots.has(picture)
+        or (old slots).has(picture)
+        or is_deserving(picture, slots, glyphs, usage)
+    }
+
+    _ = slots.award(glyphs[char].picture)
+  }
 }
 
-// Orders the characters by how often their pictures are printed, adding up all that share one.
-fn by_demand(glyphs: Glyphs, usage: Usage) -> List<Char> {
+// The character itself, or if the font lacks it, the best lookalike that the font has.
+fn best_drawn(char: Char, glyphs: Glyphs) -> Char? {
+  claim if glyphs.has(char) { result == char }
+  claim if result is some(found) { glyphs.has(found) }
+
+  if glyphs.has(char) { return char }
+  lookalikes.of(char).first_where(each => glyphs.has(each))
+}
+
+// Adds up the uses of all the characters that want each picture.
+fn pooled_uses(glyphs: Glyphs, usage: Usage) -> Map<Picture, Int> {
+  claim every picture: Picture {
+    (result.get(picture) else 0) == demand_for(picture, glyphs, usage)
+  }
+
   var demand = Map<Picture, Int>()
   for char, count in usage {
-    // A character that the font lacks needs its best lookalike to have a slot.
-    wanted = ([char] + lookalikes.of(char)).first_where(each => glyphs.has(each)) else continue
+    wanted = best_drawn(char, glyphs) else continue
     demand.get_or_insert(glyphs[wanted].picture, 0) += count
   }
 
+  demand
+}
+
+// Orders the characters by how often their pictures are printed.
+fn by_demand(glyphs: Glyphs, usage: Usage) -> List<Char> {
+  claim every char in result { glyphs.has(char) }
+  claim every char, _ in glyphs { result.has(char) }
+  claim every later in 0..result.size {
+    every earlier in 0..later {
+      demand_for(glyphs[result[earlier]].picture, glyphs, usage)
+        >= demand_for(glyphs[result[later]].picture, glyphs, usage)
+    }
+  }
+
+  demand = pooled_uses(glyphs, usage)
   ranks = glyphs.map((char, glyph) => {
     (-(demand.get(glyph.picture) else 0), tie_break(char, glyph), char)
   })

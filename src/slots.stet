@@ -13,6 +13,7 @@ pub type Slots {
   claim every held in @pictures {
     held is none or held is some(picture) and @homes.has(picture)
   }
+  claim every slot, held in @pictures { slot >= @first_free or held is not none }
 
 pub spec fn Slots.holds(self, slot: Int, picture: Picture) -> Bool {
   0 <= slot < @pictures.size and @pictures[slot] == picture
@@ -24,6 +25,10 @@ pub spec fn Slots.has(self, picture: Picture) -> Bool {
   @homes.has(picture)
 }
 
+pub spec fn Slots.is_full(self) -> Bool {
+  every held in @pictures { held is not none }
+}
+
 // Whether this is the same table as `earlier`, with at most some empty slots filled.
 pub spec fn Slots.extends(self, earlier: Slots) -> Bool {
   @pictures.size == earlier.pictures.size
@@ -32,6 +37,7 @@ pub spec fn Slots.extends(self, earlier: Slots) -> Bool {
 
 pub fn Slots.new(count: SlotCount) -> Slots {
   claim result.pictures.size == count
+  claim every picture: Picture { not result.has(picture) }
 
   Slots { pictures: List.filled_by(count, _ => none), homes: Map(), first_free: 0 }
 }
@@ -46,6 +52,10 @@ pub fn Slots.find(self, picture: Picture) -> Size? {
 pub fn Slots.pin(edit self, slot: Size, picture: Picture) -> Bool {
   require slot < @pictures.size
   claim @extends(old self) and result == @holds(slot, picture)
+  claim @first_free == old @first_free and @pictures[slot] is not none
+  claim every other: Picture {
+    @has(other) == ((old self).has(other) or result and other == picture)
+  }
 
   if @pictures[slot] is some(held) { return held == picture }
   @pictures[slot] = picture
@@ -58,12 +68,17 @@ pub fn Slots.pin(edit self, slot: Size, picture: Picture) -> Bool {
 pub fn Slots.award(edit self, picture: Picture) -> Size? {
   claim @extends(old self)
   claim if result is some(slot) { @holds(slot, picture) }
+  claim (result is none) == ((old self).is_full() and not (old self).has(picture))
+  claim every other: Picture {
+    @has(other) == ((old self).has(other) or other == picture and result is not none)
+  }
 
   if @find(picture) is some(home) { return home }
   while @first_free < @pictures.size {
     slot = @first_free
+    is_pinned = @pin(slot, picture)
     @first_free += 1
-    if @pin(slot, picture) { return slot }
+    if is_pinned { return slot }
   }
 
   none
