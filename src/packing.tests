@@ -149,3 +149,78 @@ test "no slot is wasted, and no picture loses to one that's printed less" (
     }
   }
 }
+
+const mixed_font = """
+  chars ?   A   U+0410 B   D   e   ê   ─   │   ┌   ┼
+        ... ... ...    ... ... ... .#. ... .#. ... .#.
+        ... .#. .#.    ##. ..# ... ... ### .#. .## ###
+        #.. ... ...    ... ... .#. .#. ... .#. .#. .#.
+  """
+
+// Collecting takes far longer than packing, so it's done once.
+const mixed = glyph_set.collect(font.parse(mixed_font), Cell { width: 3, height: 3, ascent: 3 })
+
+// `counts_for` is the first character of `mixed` with the picture that a use of this one calls for.
+table Printed | char: Char | counts_for: Char {
+  latin_a     | 'A'        | 'A'
+  cyrillic_a  | 'А'        | 'A'
+  greek_a     | 'Α'        | 'A'
+  b           | 'B'        | 'B'
+  small_b     | 'b'        | 'B'
+  d           | 'D'        | 'D'
+  barred_d    | 'Đ'        | 'D'
+  e           | 'e'        | 'e'
+  e_hat       | 'ê'        | 'ê'
+  e_hat_acute | 'ế'        | 'ê'
+  across      | '─'        | '─'
+  upright     | '│'        | '│'
+  corner      | '┌'        | '┌'
+  double      | '╔'        | '┌'
+  cross       | '┼'        | '┼'
+  snowman     | '☃'        | '?'
+}
+
+type Pinnable = Char where it is '?' | 'A' | 'B' | 'ê' | '─' | '┼'
+type MixedSlot = Int where 0 <= it <= 10
+
+// Fills the table as NOTES.md says, or returns none if the cross and the replacement don't both
+// fit.
+fn modeled_table(slot_count: Int, pins: Map<Char, Size>, sample: [Printed]) -> List<Char?>? {
+  var table: List<Char?> = List.filled_by(slot_count, _ => none)
+  for char, slot in pins { table[slot] = char }
+
+  by_uses = "ABDeê─│┌".char_list().sorted_by(char => -sample.count(use => use.counts_for == char))
+  for char in ['┼', '?'] + by_uses {
+    if table.has(char) { continue }
+    if table.find(none) is some(free) {
+      table[free] = char
+    } else if char is '┼' | '?' {
+      return none
+    }
+  }
+
+  table
+}
+
+test "with required slots, lines and lookalikes, the table is the one that the notes describe" (
+  sample: List<Printed>,
+  wishes: List<(Pinnable, MixedSlot)>,
+  last_slot: MixedSlot,
+) {
+  var pins = Map<Char, Size>()
+  for (char, wish) in wishes {
+    slot = wish % (last_slot + 1)
+    if not pins.has(char) and not pins.values().has(slot) { pins[char] = slot }
+  }
+
+  var usage = Map<Char, Int>()
+  for use in sample { usage.increment(use.char) }
+  request = Request { slot_count: last_slot + 1, required: pins, usage, replacements: ['?'] }
+  if modeled_table(last_slot + 1, pins, sample) is some(expected) {
+    expect pack(mixed, request).owners().map(owners => owners.first()) == expected
+  } else if pins.has('?') {
+    expect pack(mixed, request) fails Refusal.no_room_for_line(_)
+  } else {
+    expect pack(mixed, request) fails Refusal.no_replacement(_)
+  }
+}
