@@ -4,23 +4,98 @@ import ./packing { Packing }
 import ./picture { Picture }
 import ./source { code_point }
 
-fn row_bytes(cell: Cell) -> Int { cell.width.ceil_div(8) }
+// How many bytes a kernel steps over for each row.
+pub spec fn stride(cell: Cell) -> Int { (cell.width + 7) / 8 }
 
-// Each row takes whole bytes, with its leftmost pixel in the highest bit. An empty slot is blank.
-fn bitmap(held: Picture?, cell: Cell) -> List<u8> {
-  var bytes = List.filled(cell.height * row_bytes(cell), u8(0))
-  picture = held else return bytes
-  for y in 0..cell.height {
-    for x in 0..cell.width {
-      if picture.has_ink(x, y) { bytes[y * row_bytes(cell) + x / 8] |= u8(0x80) >> (x % 8) }
+// Whether a kernel lights pixel (x, y) of the glyph that starts at byte `start`.
+spec fn is_lit(bytes: [u8], start: Int, cell: Cell, x: Int, y: Int) -> Bool {
+  bytes.get(start + y * stride(cell) + x / 8) is some(byte) and has_bit(byte, x % 8)
+}
+
+// Bits are counted from the highest.
+spec fn has_bit(byte: u8, bit: Int) -> Bool { 0 <= bit < 8 and (byte >> (7 - bit)) & 1 == 1 }
+
+// Whether the glyph at byte `start` has this picture's pixels, with its padding blank.
+spec fn is_bitmap_at(bytes: [u8], start: Int, cell: Cell, held: Picture?) -> Bool {
+  every y in 0..cell.height {
+    every x in 0..8 * stride(cell) {
+      is_lit(bytes, start, cell, x, y) == (held is some(picture) and picture.is_inked(x, y))
     }
+  }
+}
+
+// Whether a kernel draws this picture from a slot of glyphs.bin. None stands for a blank.
+pub spec fn draws(glyph_file: [u8], slot: Int, cell: Cell, held: Picture?) -> Bool {
+  opaque
+  is_bitmap_at(glyph_file, slot * (cell.height * stride(cell)), cell, held)
+}
+
+fn row_bytes(cell: Cell) -> Int {
+  claim result == stride(cell)
+
+  cell.width.ceil_div(8)
+}
+
+// The eight pixels from (left, y) rightward, with the leftmost in the highest bit.
+fn eight_pixels(picture: Picture, left: Int, y: Int) -> u8 {
+  claim every bit in 0..8 { has_bit(result, bit) == picture.is_inked(left + bit, y) }
+
+  var byte: u8 = 0
+  for bit in 0..8 {
+    if picture.has_ink(left + bit, y) { byte |= u8(0x80) >> bit }
+  }
+
+  byte
+}
+
+// Each row takes whole bytes. An empty slot is blank.
+fn bitmap(held: Picture?, cell: Cell) -> List<u8> {
+  claim result.size == cell.height * stride(cell) and is_bitmap_at(result, 0, cell, held)
+
+  width = row_bytes(cell)
+  picture = held else return List.filled(cell.height * width, u8(0))
+  List.filled_by(cell.height * width, at => eight_pixels(picture, at % width * 8, at / width))
+}
+
+pub fn glyph_table(packing: Packing, cell: Cell) -> List<u8> {
+  claim result.size == packing.slots.pictures.size * (cell.height * stride(cell))
+  claim every slot, held in packing.slots.pictures { draws(result, slot, cell, held) }
+
+  var bytes = List<u8>()
+  for slot, held in packing.slots.pictures {
+    invariant bytes.size == slot * (cell.height * stride(cell))
+    invariant every done in 0..slot { draws(bytes, done, cell, packing.slots.pictures[done]) }
+
+    glyph = bitmap(held, cell)
+    prove every done in 0..slot {
+      draws(bytes + glyph, done, cell, packing.slots.pictures[done])
+    } by {
+      earlier_glyph_stays(bytes, glyph, done, slot, cell, packing.slots.pictures[done])
+    }
+
+    proof glyph_is_added(bytes, glyph, slot, cell, held)
+    bytes.append(glyph)
   }
 
   bytes
 }
 
-pub fn glyph_table(packing: Packing, cell: Cell) -> List<u8> {
-  packing.slots.pictures.flat_map(held => bitmap(held, cell))
+proof fn earlier_glyph_stays(
+  bytes: [u8],
+  more: [u8],
+  slot: Int,
+  count: Int,
+  cell: Cell,
+  held: Picture?,
+) {
+  require 0 <= slot < count, bytes.size == count * (cell.height * stride(cell))
+  require draws(bytes, slot, cell, held)
+  claim draws(bytes + more, slot, cell, held)
+}
+
+proof fn glyph_is_added(bytes: [u8], glyph: [u8], slot: Int, cell: Cell, held: Picture?) {
+  require bytes.size == slot * (cell.height * stride(cell)), is_bitmap_at(glyph, 0, cell, held)
+  claim draws(bytes + glyph, slot, cell, held)
 }
 
 // Each character and its slot, in order of code point. Those that only fall back on the replacement
