@@ -98,9 +98,48 @@ proof fn glyph_is_added(bytes: [u8], glyph: [u8], slot: Int, cell: Cell, held: P
   claim draws(bytes + glyph, slot, cell, held)
 }
 
+// The 32-bit words of lookup.bin are a count, the replacement's slot, and then the rows.
+spec fn word(lookup: [u8], at: Int) -> Int {
+  if 0 <= at and 4 * at + 4 <= lookup.size { Int(lookup.le32(4 * at) else 0) } else { -1 }
+}
+
+spec fn row_count(lookup: [u8]) -> Int { word(lookup, 0) }
+spec fn code_in_row(lookup: [u8], row: Int) -> Int { word(lookup, 2 + 2 * row) }
+spec fn slot_in_row(lookup: [u8], row: Int) -> Int { word(lookup, 3 + 2 * row) }
+
+// Whether the file has as many rows as it says, in the order that a binary search needs.
+pub spec fn is_searchable(lookup: [u8]) -> Bool {
+  lookup.size == 8 + 8 * row_count(lookup) and every later in 0..row_count(lookup) {
+    every earlier in 0..later { code_in_row(lookup, earlier) < code_in_row(lookup, later) }
+  }
+}
+
+// The slot that a kernel finds in lookup.bin for a code point.
+pub spec fn found_slot(lookup: [u8], code: Int) -> Int {
+  opaque
+  row = range_list(0, row_count(lookup)).find_where(row => code_in_row(lookup, row) == code)
+    else return word(lookup, 1)
+  slot_in_row(lookup, row)
+}
+
+// Whether the rows are in order, and give each character its slot or leave it to the replacement.
+spec fn are_rows_for(rows: [(Char, Size)], packing: Packing) -> Bool {
+  (every later in 0..rows.size {
+    every earlier in 0..later { rows[earlier].0 < rows[later].0 }
+  })
+    and (every row in rows {
+      packing.entries.has(row.0) and packing.slot_of(row.0) == row.1
+    })
+    and every char, entry in packing.entries {
+      entry.slot == packing.replacement_slot or rows.has((char, entry.slot))
+    }
+}
+
 // Each character and its slot, in order of code point. Those that only fall back on the replacement
 // are left out, since a failed search gives the same answer, and a large font has thousands.
 fn lookup_rows(packing: Packing) -> List<(Char, Size)> {
+  claim are_rows_for(result, packing)
+
   packing.entries
     .filter_map((char, entry) => {
       if entry.stand_in is not none and entry.slot == packing.replacement_slot { return none }
@@ -110,11 +149,23 @@ fn lookup_rows(packing: Packing) -> List<(Char, Size)> {
 }
 
 pub fn lookup_table(packing: Packing) -> List<u8> {
+  claim is_searchable(result)
+  claim every char: Char { found_slot(result, Int(char)) == packing.slot_of(char) }
+  claim every code: u32 {
+    if Char.of(code) is none { found_slot(result, code) == packing.replacement_slot }
+  }
+
   rows = lookup_rows(packing)
   var bytes = List<u8>()
   bytes.put_le32(u32(rows.size))
   bytes.put_le32(u32(packing.replacement_slot))
-  for (char, slot) in rows {
+  for at, (char, slot) in rows {
+    invariant bytes.size == 8 + 8 * at
+    invariant row_count(bytes) == rows.size and word(bytes, 1) == packing.replacement_slot
+    invariant every row in 0..at {
+      code_in_row(bytes, row) == Int(rows[row].0) and slot_in_row(bytes, row) == rows[row].1
+    }
+
     bytes.put_le32(u32(Int(char)))
     bytes.put_le32(u32(slot))
   }

@@ -25,6 +25,10 @@ pub data Packing {
   kept_lines: ProofOnly<List<Char>>,  // the lines that were kept back to stand in for others
 }
 
+pub spec fn Packing.slot_of(self, char: Char) -> Int {
+  @entries.get(char)?.slot else @replacement_slot
+}
+
 // The characters that show their own pictures in each slot, in order of code point.
 pub fn Packing.owners(self) -> List<List<Char>> {
   var owners = List.filled(@slots.pictures.size, List<Char>())
