@@ -23,48 +23,152 @@ pub fn summary(packing: Packing, glyphs: Glyphs, usage: Usage) -> Text {
   ].join("")
 }
 
+// Whether the text has this as a whole line, or as several, somewhere after its first.
+pub spec fn has_line(text: [u8], line: [u8]) -> Bool {
+  opaque
+  text.contains("\n".bytes + line + "\n".bytes)
+}
+
 pub fn write(packing: Packing, glyphs: Glyphs, usage: Usage, cell: Cell) -> Text {
+  // Each substitution has a line of its own if it's in the samples, or else is in a run that has.
+  claim every char, entry in packing.entries {
+    if entry.stand_in is some(stand_in) and usage.has(char) {
+      has_line(result, printed_line(char, stand_in, glyphs.has(char), usage[char]))
+    }
+  }
+
+  claim every char, entry in packing.entries {
+    if entry.stand_in is some(stand_in) and not usage.has(char) {
+      any run: Run {
+        run.covers(char, stand_in) and run.is_true(packing) and has_line(result, run.line())
+      }
+    }
+  }
+
   shown = shown_chars(packing)
-  [
-    summary(packing, glyphs, usage),
-    "Cell: {cell.width}x{cell.height}, with a descent of {cell.height - cell.ascent}\n",
-    "Replacement: {label(packing.replacement)}, which any unknown character also shows\n",
-    section("Substituted, and in the samples", printed_substitutions(packing, glyphs, usage)),
-    section("Clipped pixels, marked x", shown.flat_map(char => clipping(char, glyphs[char]))),
-    section("Nudged into the cell", shown.filter_map(char => nudging(char, glyphs[char]))),
-    section("Lines resized", shown.filter_map(char => resizing(char, glyphs[char], cell))),
-    section("Composed", shown.filter_map(char => composition(char, glyphs[char]))),
-    section("Shared slots", sharing(packing)),
-    section("Substituted, and not in the samples", other_substitutions(packing, usage)),
-    section("The table", sheet(packing, cell)),
-  ].join("")
+  var text = summary(packing, glyphs, usage)
+  text.add("Cell: {cell.width}x{cell.height}, with a descent of {cell.height - cell.ascent}\n")
+  text.add("Replacement: {label(packing.replacement)}, which any unknown character also shows\n")
+  add_section(
+    edit text,
+    "Substituted, and in the samples",
+    printed_substitutions(packing, glyphs, usage),
+  )
+  add_section(
+    edit text,
+    "Clipped pixels, marked x",
+    shown.flat_map(char => clipping(char, glyphs[char])),
+  )
+  add_section(
+    edit text,
+    "Nudged into the cell",
+    shown.filter_map(char => nudging(char, glyphs[char])),
+  )
+  add_section(
+    edit text,
+    "Lines resized",
+    shown.filter_map(char => resizing(char, glyphs[char], cell)),
+  )
+  add_section(edit text, "Composed", shown.filter_map(char => composition(char, glyphs[char])))
+  add_section(edit text, "Shared slots", sharing(packing))
+  add_section(edit text, "Substituted, and not in the samples", other_substitutions(packing, usage))
+  add_section(edit text, "The table", sheet(packing, cell))
+  text
 }
 
 // The characters that show their own pictures.
 fn shown_chars(packing: Packing) -> List<Char> { packing.owners().join([]).sorted() }
 
-fn section(title: Str, lines: [Text]) -> Text {
-  var text = "\n== {title} ==\n"
+fn add_section(edit text: Text, title: Str, lines: [Text]) {
+  claim every line in lines { has_line(text, line) }
+  claim every line: Text {
+    if has_line(old text, line) { has_line(text, line) }
+  }
+
+  text.add("\n== {title} ==\n")
   if lines.is_empty() { text.add("None.\n") }
-  for line in lines { text.add("{line}\n") }
-  text
+  for at, line in lines {
+    invariant text.ends_with("\n") and (old text).bytes.is_prefix_of(text.bytes)
+    invariant every done in 0..at { has_line(text, lines[done]) }
+
+    proof line_is_added(text, line)
+    text.add("{line}\n")
+  }
+}
+
+proof fn line_stays(text: [u8], longer: [u8], line: [u8]) {
+  about has_line(text, line), has_line(longer, line)
+
+  require has_line(text, line), text.is_prefix_of(longer)
+
+  claim has_line(longer, line)
+}
+
+proof fn line_is_added(text: [u8], line: [u8]) {
+  require text.ends_with("\n")
+  claim has_line(text + line + "\n".bytes, line)
+
+  prove appears_at(text + line + "\n".bytes, "\n".bytes + line + "\n".bytes, text.size - 1)
+}
+
+pub fn printed_line(char: Char, stand_in: Char, is_drawn: Bool, uses: Int) -> Text {
+  reason = if is_drawn { "no slot" } else { "not in the font" }
+  "{label(char)} -> {label(stand_in)} ({reason}, printed {uses.with_noun("time", "times")})"
 }
 
 // The most used come first, since those are the ones worth drawing or making room for.
 fn printed_substitutions(packing: Packing, glyphs: Glyphs, usage: Usage) -> List<Text> {
+  claim every char, entry in packing.entries {
+    if entry.stand_in is some(stand_in) and usage.has(char) {
+      result.has(printed_line(char, stand_in, glyphs.has(char), usage[char]))
+    }
+  }
+
   usage.keys().sorted_by(char => (-usage[char], char)).filter_map(char => {
-    stand_in = try packing.entries[char].stand_in
-    reason = if glyphs.has(char) { "no slot" } else { "not in the font" }
-    "{label(char)} -> {label(stand_in)} ({reason}, printed {usage[char].with_noun("time", "times")})"
+    printed_line(char, try packing.entries[char].stand_in, glyphs.has(char), usage[char])
   })
 }
 
 // Consecutive characters that show the same stand-in.
-data Run { first: Char, last: Char, stand_in: Char }
+pub data Run { first: Char, last: Char, stand_in: Char }
 
-fn other_substitutions(packing: Packing, usage: Usage) -> List<Text> {
+pub spec fn Run.covers(self, char: Char, stand_in: Char) -> Bool {
+  @first <= char <= @last and @stand_in == stand_in
+}
+
+pub fn Run.line(self) -> Text {
+  if @first == @last { return "{label(@first)} -> {label(@stand_in)}" }
+  "{code_point(@first)}..{code_point(@last)} -> {label(@stand_in)}"
+}
+
+// Whether the run takes in no character that has its own slot, or another stand-in.
+pub spec fn Run.is_true(self, packing: Packing) -> Bool {
+  @first <= @last and every char: Char {
+    not (@first <= char <= @last)
+      or (packing.entries.has(char) and packing.entries[char].stand_in == @stand_in)
+  }
+}
+
+fn unprinted_runs(packing: Packing, usage: Usage) -> List<Run> {
+  claim every char, entry in packing.entries {
+    if entry.stand_in is some(stand_in) and not usage.has(char) {
+      any run in result { run.covers(char, stand_in) }
+    }
+  }
+
+  claim every run in result { run.is_true(packing) }
+
   var runs = List<Run>()
-  for char in packing.entries.keys().filter(char => not usage.has(char)).sorted() {
+  chars = packing.entries.keys().filter(char => not usage.has(char)).sorted()
+  for at, char in chars {
+    invariant every done in 0..at {
+      if packing.entries[chars[done]].stand_in is some(shown) {
+        any run in runs { run.covers(chars[done], shown) }
+      }
+    }
+
+    invariant every run in runs { run.is_true(packing) }
+
     stand_in = packing.entries[char].stand_in else continue
     if runs.last() is some(run) and run.stand_in == stand_in and Int(run.last) + 1 == Int(char) {
       runs[runs.size - 1].last = char
@@ -73,10 +177,19 @@ fn other_substitutions(packing: Packing, usage: Usage) -> List<Text> {
     }
   }
 
-  runs.map(run => {
-    if run.first == run.last { return "{label(run.first)} -> {label(run.stand_in)}" }
-    "{code_point(run.first)}..{code_point(run.last)} -> {label(run.stand_in)}"
-  })
+  runs
+}
+
+fn other_substitutions(packing: Packing, usage: Usage) -> List<Text> {
+  claim every char, entry in packing.entries {
+    if entry.stand_in is some(stand_in) and not usage.has(char) {
+      any run: Run {
+        run.covers(char, stand_in) and run.is_true(packing) and result.has(run.line())
+      }
+    }
+  }
+
+  unprinted_runs(packing, usage).map(run => run.line())
 }
 
 fn clipping(char: Char, glyph: Glyph) -> List<Text> {

@@ -65,4 +65,8 @@ test "the report tells of every kind of change" {
   expect write(packed, glyphs, usage, cell) == expected
 }
 
-expect section("Composed", []) == "\n== Composed ==\nNone.\n"
+test "an empty section says so" {
+  var text = ""
+  add_section(edit text, "Composed", [])
+  expect text == "\n== Composed ==\nNone.\n"
+}
