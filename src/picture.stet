@@ -70,7 +70,11 @@ pub fn Picture.add_ink(edit self, x: Int, y: Int) {
   @pixels[y * @width + x] = true
 }
 
-pub fn Picture.ink_count(self) -> Int { @pixels.count(is_inked => is_inked) }
+pub fn Picture.ink_count(self) -> Int {
+  claim if result == 0 { @is_blank() }
+
+  @pixels.count(is_inked => is_inked)
+}
 
 // The number of pixels in which two pictures of the same size differ.
 pub fn Picture.difference(self, other: Picture) -> Int {

@@ -3,6 +3,7 @@ import ./align { Offset }
 import ./cell { Cell }
 import ./glyphs { Glyph, Glyphs }
 import ./packing { Packing }
+import ./picture { Picture }
 import ./samples { Usage }
 import ./source { code_point, label }
 
@@ -24,41 +25,69 @@ pub fn summary(packing: Packing, glyphs: Glyphs, usage: Usage) -> Text {
 }
 
 // Whether the text has this as a whole line, or as several, somewhere after its first.
-pub spec fn has_line(text: [u8], line: [u8]) -> Bool {
+spec fn has_line(text: [u8], line: [u8]) -> Bool {
   opaque
   text.contains("\n".bytes + line + "\n".bytes)
 }
 
+spec fn has_lines(text: [u8], lines: [Text]) -> Bool {
+  every line in lines { has_line(text, line) }
+}
+
+// Whether the report has a line for this substitution, which for a character that isn't in the
+// samples may be about a run of them.
+pub spec fn tells_stand_in(
+  report: [u8],
+  char: Char,
+  stand_in: Char,
+  packing: Packing,
+  glyphs: Glyphs,
+  usage: Usage,
+) -> Bool {
+  opaque
+  if usage.has(char) {
+    printed_line(char, stand_in, glyphs.has(char), usage[char]) returns _
+      and has_line(report, printed_line(char, stand_in, glyphs.has(char), usage[char]))
+  } else {
+    any run: Run {
+      run.covers(char, stand_in)
+        and run.is_true(packing)
+        and run.line() returns _
+        and has_line(report, run.line())
+    }
+  }
+}
+
+// Whether the report names the character and marks each pixel that it lost, if it lost any.
+pub spec fn tells_clipping(report: [u8], char: Char, glyph: Glyph) -> Bool {
+  opaque
+  :aligned(_, clipped) = glyph.fit else return true
+  clipped.is_blank() or any lines: List<Text> {
+    marks_clipped(lines, char, clipped) and has_line(report, lines.join("\n"))
+  }
+}
+
 pub fn write(packing: Packing, glyphs: Glyphs, usage: Usage, cell: Cell) -> Text {
-  // Each substitution has a line of its own if it's in the samples, or else is in a run that has.
   claim every char, entry in packing.entries {
-    if entry.stand_in is some(stand_in) and usage.has(char) {
-      has_line(result, printed_line(char, stand_in, glyphs.has(char), usage[char]))
+    if entry.stand_in is some(stand_in) {
+      tells_stand_in(result, char, stand_in, packing, glyphs, usage)
     }
   }
 
   claim every char, entry in packing.entries {
-    if entry.stand_in is some(stand_in) and not usage.has(char) {
-      any run: Run {
-        run.covers(char, stand_in) and run.is_true(packing) and has_line(result, run.line())
-      }
-    }
+    if entry.stand_in is none and glyphs.has(char) { tells_clipping(result, char, glyphs[char]) }
   }
 
   shown = shown_chars(packing)
+  printed = printed_substitutions(packing, glyphs, usage)
+  unprinted = other_substitutions(packing, usage)
+  clipped = clippings(shown, glyphs)
+
   var text = summary(packing, glyphs, usage)
   text.add("Cell: {cell.width}x{cell.height}, with a descent of {cell.height - cell.ascent}\n")
   text.add("Replacement: {label(packing.replacement)}, which any unknown character also shows\n")
-  add_section(
-    edit text,
-    "Substituted, and in the samples",
-    printed_substitutions(packing, glyphs, usage),
-  )
-  add_section(
-    edit text,
-    "Clipped pixels, marked x",
-    shown.flat_map(char => clipping(char, glyphs[char])),
-  )
+  add_section(edit text, "Substituted, and in the samples", printed)
+  add_section(edit text, "Clipped pixels, marked x", clipped)
   add_section(
     edit text,
     "Nudged into the cell",
@@ -71,13 +100,21 @@ pub fn write(packing: Packing, glyphs: Glyphs, usage: Usage, cell: Cell) -> Text
   )
   add_section(edit text, "Composed", shown.filter_map(char => composition(char, glyphs[char])))
   add_section(edit text, "Shared slots", sharing(packing))
-  add_section(edit text, "Substituted, and not in the samples", other_substitutions(packing, usage))
+  add_section(edit text, "Substituted, and not in the samples", unprinted)
   add_section(edit text, "The table", sheet(packing, cell))
+
+  prove has_lines(text, printed) and has_lines(text, clipped) and has_lines(text, unprinted)
   text
 }
 
 // The characters that show their own pictures.
-fn shown_chars(packing: Packing) -> List<Char> { packing.owners().join([]).sorted() }
+fn shown_chars(packing: Packing) -> List<Char> {
+  claim every char, entry in packing.entries { entry.stand_in is not none or result.has(char) }
+
+  packing.entries
+    .filter_map((char, entry) => if entry.stand_in is none { char } else { none })
+    .sorted()
+}
 
 fn add_section(edit text: Text, title: Str, lines: [Text]) {
   claim every line in lines { has_line(text, line) }
@@ -111,16 +148,18 @@ proof fn line_is_added(text: [u8], line: [u8]) {
   prove appears_at(text + line + "\n".bytes, "\n".bytes + line + "\n".bytes, text.size - 1)
 }
 
-pub fn printed_line(char: Char, stand_in: Char, is_drawn: Bool, uses: Int) -> Text {
+fn printed_line(char: Char, stand_in: Char, is_drawn: Bool, uses: Int) -> Text {
   reason = if is_drawn { "no slot" } else { "not in the font" }
   "{label(char)} -> {label(stand_in)} ({reason}, printed {uses.with_noun("time", "times")})"
 }
 
 // The most used come first, since those are the ones worth drawing or making room for.
 fn printed_substitutions(packing: Packing, glyphs: Glyphs, usage: Usage) -> List<Text> {
-  claim every char, entry in packing.entries {
-    if entry.stand_in is some(stand_in) and usage.has(char) {
-      result.has(printed_line(char, stand_in, glyphs.has(char), usage[char]))
+  claim every report: Text {
+    every char, entry in packing.entries {
+      if has_lines(report, result) and entry.stand_in is some(stand_in) and usage.has(char) {
+        tells_stand_in(report, char, stand_in, packing, glyphs, usage)
+      }
     }
   }
 
@@ -130,19 +169,19 @@ fn printed_substitutions(packing: Packing, glyphs: Glyphs, usage: Usage) -> List
 }
 
 // Consecutive characters that show the same stand-in.
-pub data Run { first: Char, last: Char, stand_in: Char }
+data Run { first: Char, last: Char, stand_in: Char }
 
-pub spec fn Run.covers(self, char: Char, stand_in: Char) -> Bool {
+spec fn Run.covers(self, char: Char, stand_in: Char) -> Bool {
   @first <= char <= @last and @stand_in == stand_in
 }
 
-pub fn Run.line(self) -> Text {
+fn Run.line(self) -> Text {
   if @first == @last { return "{label(@first)} -> {label(@stand_in)}" }
   "{code_point(@first)}..{code_point(@last)} -> {label(@stand_in)}"
 }
 
 // Whether the run takes in no character that has its own slot, or another stand-in.
-pub spec fn Run.is_true(self, packing: Packing) -> Bool {
+spec fn Run.is_true(self, packing: Packing) -> Bool {
   @first <= @last and every char: Char {
     not (@first <= char <= @last)
       or (packing.entries.has(char) and packing.entries[char].stand_in == @stand_in)
@@ -184,7 +223,10 @@ fn other_substitutions(packing: Packing, usage: Usage) -> List<Text> {
   claim every char, entry in packing.entries {
     if entry.stand_in is some(stand_in) and not usage.has(char) {
       any run: Run {
-        run.covers(char, stand_in) and run.is_true(packing) and result.has(run.line())
+        run.covers(char, stand_in)
+          and run.is_true(packing)
+          and run.line() returns _
+          and result.has(run.line())
       }
     }
   }
@@ -192,23 +234,60 @@ fn other_substitutions(packing: Packing, usage: Usage) -> List<Text> {
   unprinted_runs(packing, usage).map(run => run.line())
 }
 
-fn clipping(char: Char, glyph: Glyph) -> List<Text> {
-  :aligned(_, clipped) = glyph.fit else return []
-  if clipped.ink_count() == 0 { return [] }
+// One row of a drawing, with an x for each pixel that was clipped.
+fn marked_row(drawing: Picture, clipped: Picture, y: Int) -> Text {
+  claim result.size == 2 + clipped.width
+  claim every x in 0..clipped.width { (result[2 + x] == 'x') == clipped.has_ink(x, y) }
 
-  var lines: List<Text> = ["{label(char)} lost {clipped.ink_count().with_noun("pixel", "pixels")}"]
-  for y in 0..clipped.height {
-    var row = "  "
-    for x in 0..clipped.width {
-      row.push(
-        if clipped.has_ink(x, y) { 'x' } else if glyph.drawing.has_ink(x, y) { '#' } else { '.' }
-      )
-    }
-
-    lines.push(row)
+  var row = "  "
+  for x in 0..clipped.width {
+    row.push(if clipped.has_ink(x, y) { 'x' } else if drawing.has_ink(x, y) { '#' } else { '.' })
   }
 
-  lines
+  row
+}
+
+fn clipping_heading(char: Char, clipped: Picture) -> Text {
+  "{label(char)} lost {clipped.ink_count().with_noun("pixel", "pixels")}"
+}
+
+// Whether the lines are a heading, and then each row of the drawing with its clipped pixels marked.
+spec fn marks_clipped(lines: [Text], char: Char, clipped: Picture) -> Bool {
+  opaque
+  lines.size == 1 + clipped.height
+    and clipping_heading(char, clipped) returns _
+    and lines[0] == clipping_heading(char, clipped)
+    and every y in 0..clipped.height {
+      lines[1 + y].size == 2 + clipped.width
+        and every x in 0..clipped.width { (lines[1 + y][2 + x] == 'x') == clipped.has_ink(x, y) }
+    }
+}
+
+fn clipping(char: Char, glyph: Glyph) -> Text? {
+  claim if glyph.fit is :aligned(_, clipped) and not clipped.is_blank() {
+    result is some(account) and any lines: List<Text> {
+      account == lines.join("\n") and marks_clipped(lines, char, clipped)
+    }
+  }
+
+  :aligned(_, clipped) = glyph.fit else return none
+  if clipped.ink_count() == 0 { return none }
+  lines = [clipping_heading(char, clipped)]
+    + List.filled_by(clipped.height, y => marked_row(glyph.drawing, clipped, y))
+  prove marks_clipped(lines, char, clipped)
+  lines.join("\n")
+}
+
+fn clippings(shown: [Char], glyphs: Glyphs) -> List<Text> {
+  claim every report: Text {
+    every char in shown {
+      if has_lines(report, result) and glyphs.has(char) {
+        tells_clipping(report, char, glyphs[char])
+      }
+    }
+  }
+
+  shown.filter_map(char => clipping(char, glyphs[char]))
 }
 
 fn nudging(char: Char, glyph: Glyph) -> Text? {
