@@ -60,6 +60,7 @@ pub spec fn is_fitted(glyph: Glyph, char: Char, drawing: Drawing, cell: Cell) ->
 }
 
 pub spec fn is_composed(glyph: Glyph, char: Char, font: Font, cell: Cell) -> Bool {
+  opaque
   compose.compose(char, font, cell) is some(composed)
     and is_fitted(glyph, char, composed.drawing, cell)
     and glyph.parts == composed.parts
@@ -71,22 +72,25 @@ pub type Glyphs = Map<Char, Glyph>
 const first_accented: u32 = 0xc0
 const last_accented: u32 = 0x1fff
 
+// Whether each of the font's drawings has its glyph, and any other glyph was composed.
+pub spec fn are_glyphs_of(glyphs: Glyphs, font: Font, cell: Cell) -> Bool {
+  (every char, drawing in font {
+    glyphs.has(char)
+      and is_fitted(glyphs[char], char, drawing, cell)
+      and glyphs[char].parts.is_empty()
+  }) and every char, glyph in glyphs { font.has(char) or is_composed(glyph, char, font, cell) }
+}
+
 pub fn collect(font: Font, cell: Cell) -> Glyphs {
-  claim every char, drawing in font {
-    result.has(char)
-      and is_fitted(result[char], char, drawing, cell)
-      and result[char].parts.is_empty()
-  }
-
-  // Any other glyph was composed, and is fitted in the same way.
-  claim every char, glyph in result { font.has(char) or is_composed(glyph, char, font, cell) }
-
+  claim are_glyphs_of(result, font, cell)
   claim every _, glyph in result {
     glyph.picture.width == cell.width and glyph.picture.height == cell.height
   }
 
   var glyphs = Map<Char, Glyph>()
   for code in first_accented..=last_accented {
+    invariant every done, glyph in glyphs { is_composed(glyph, done, font, cell) }
+
     char = Char.of(code) else panic("the range has no surrogates")
     if font.has(char) { continue }
     if compose.compose(char, font, cell) is some(composed) {
@@ -94,6 +98,17 @@ pub fn collect(font: Font, cell: Cell) -> Glyphs {
     }
   }
 
-  for char, drawing in font { glyphs[char] = Glyph(char, drawing, [], cell) }
+  for char, drawing in font {
+    invariant every done, glyph in glyphs { font.has(done) or is_composed(glyph, done, font, cell) }
+    invariant every done, drawn in font {
+      _rest.has(done)
+        or glyphs.has(done)
+          and is_fitted(glyphs[done], done, drawn, cell)
+          and glyphs[done].parts.is_empty()
+    }
+
+    glyphs[char] = Glyph(char, drawing, [], cell)
+  }
+
   glyphs
 }

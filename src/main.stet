@@ -4,9 +4,8 @@ import file_changes
 import io
 import system
 import ./cell { Cell, CellSize }
-import ./export
+import ./conversion
 import ./font
-import ./glyphs
 import ./packing { Request }
 import ./report
 import ./required
@@ -118,16 +117,16 @@ fn run(options: Options) {
 
   var cell = Cell.centered_on(drawings, options.cell)
   if options.descent is some(rows) { cell.ascent = cell.height - rows }
-  fitted = glyphs.collect(drawings, cell)
-  packed = packing.pack(fitted, request) catch refusal { fail Failure.refused(refusal.message()) }
+  made = conversion.convert(drawings, cell, request) catch refusal {
+    fail Failure.refused(refusal.message())
+  }
+
+  summary = report.summary(made.packed, made.fitted, request.usage)
   outputs = [
-    Output { name: "glyphs.bin", contents: export.glyph_table(packed, cell) },
-    Output { name: "lookup.bin", contents: export.lookup_table(packed) },
-    Output { name: "font.h", contents: export.c_header(packed, cell).into_bytes() },
-    Output {
-      name: "report.txt",
-      contents: report.write(packed, fitted, request.usage, cell).into_bytes(),
-    },
+    Output { name: "glyphs.bin", contents: made.glyph_file },
+    Output { name: "lookup.bin", contents: made.lookup_file },
+    Output { name: "font.h", contents: made.header_file.into_bytes() },
+    Output { name: "report.txt", contents: made.report_file.into_bytes() },
   ]
 
   var inputs = [options.font] + options.samples
@@ -135,7 +134,7 @@ fn run(options: Options) {
   {
     refuse_overwriting(inputs, options.out.path(), outputs)
     save(options.out.path(), outputs)
-    io.with_stdout(add => add(report.summary(packed, fitted, request.usage)))
+    io.with_stdout(add => add(summary))
   } catch io.Error(e) {
     fail Failure.write_failed("{e}")
   }

@@ -141,6 +141,20 @@ spec fn is_deserving(picture: Picture, slots: Slots, glyphs: Glyphs, usage: Usag
   }
 }
 
+// Whether no glyph goes without while a slot is empty, or holds a picture that's in less demand and
+// isn't kept back.
+pub spec fn is_awarded_by_usage(packing: Packing, glyphs: Glyphs, request: Request) -> Bool {
+  opaque
+  slots = packing.slots
+  (slots.is_full() or every _, glyph in glyphs { slots.has(glyph.picture) })
+    and are_needed(packing.kept_lines, glyphs)
+    and every picture: Picture {
+      not slots.has(picture)
+        or is_kept_back(picture, packing, request.required, glyphs)
+        or is_deserving(picture, slots, glyphs, request.usage)
+    }
+}
+
 pub fn pack(glyphs: Glyphs, request: Request) -> Packing {
   claim if succeeds { result.slots.pictures.size == request.slot_count }
   claim if succeeds {
@@ -163,20 +177,7 @@ pub fn pack(glyphs: Glyphs, request: Request) -> Packing {
       and holds_own(result.slots, result.replacement_slot, result.replacement, glyphs)
   }
 
-  // Apart from those that are kept back, no picture has a slot that a more wanted one could use.
-  claim if succeeds { are_needed(result.kept_lines, glyphs) }
-  claim if succeeds {
-    every picture: Picture {
-      if result.slots.has(picture) and not is_kept_back(picture, result, request.required, glyphs) {
-        is_deserving(picture, result.slots, glyphs, request.usage)
-      }
-    }
-  }
-
-  // No glyph goes without while a slot is empty.
-  claim if succeeds {
-    result.slots.is_full() or every _, glyph in glyphs { result.slots.has(glyph.picture) }
-  }
+  claim if succeeds { is_awarded_by_usage(result, glyphs, request) }
 
   var slots = Slots(request.slot_count)
   pin_required(edit slots, request.required, glyphs)

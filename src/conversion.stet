@@ -1,0 +1,198 @@
+// The whole job, from a parsed font to the contents of the output files. The claims here are the
+// rules of NOTES.md, as a kernel and a user would find them in those files.
+import ./cell { Cell }
+import ./export
+import ./font { Font }
+import ./glyphs { Glyphs }
+import ./lines
+import ./packing { Packing, Request }
+import ./picture { Edges, Picture }
+import ./report
+import ./samples { Usage }
+
+pub data Conversion {
+  fitted: Glyphs,
+  packed: Packing,
+  glyph_file: List<u8>,
+  lookup_file: List<u8>,
+  header_file: Text,
+  report_file: Text,
+}
+
+spec fn Conversion.slot_for(self, code: Int) -> Int { export.found_slot(@lookup_file, code) }
+
+// Whether a kernel that's asked to print this code point draws just this picture.
+spec fn Conversion.prints(self, code: Int, picture: Picture, cell: Cell) -> Bool {
+  picture.width == cell.width
+    and picture.height == cell.height
+    and export.draws(@glyph_file, @slot_for(code), cell, picture)
+}
+
+// Whether the code point is printed as `shown` is drawn, with any clipping of that in the report.
+spec fn Conversion.prints_as(self, code: Int, shown: Char, cell: Cell) -> Bool {
+  @fitted.get(shown) is some(glyph)
+    and @prints(code, glyph.picture, cell)
+    and report.tells_clipping(@report_file, shown, glyph)
+}
+
+spec fn Conversion.prints_stand_in(self, char: Char, usage: Usage, cell: Cell) -> Bool {
+  @packed.entries.get(char)?.stand_in is some(stand_in)
+    and @prints_as(Int(char), stand_in, cell)
+    and report.tells_stand_in(@report_file, char, stand_in, @packed, @fitted, usage)
+}
+
+// A character whose picture is in the table shows it. Any other of the font or the samples shows
+// the stand-in that the report names, and the rest show the replacement.
+spec fn Conversion.accounts_for(self, char: Char, usage: Usage, cell: Cell) -> Bool {
+  opaque
+  if packing.is_resident(char, @packed.slots, @fitted) {
+    @prints_as(Int(char), char, cell)
+  } else if @fitted.has(char) or usage.has(char) {
+    @prints_stand_in(char, usage, cell)
+  } else {
+    @prints_as(Int(char), @packed.replacement, cell)
+  }
+}
+
+spec fn Conversion.prints_touching(self, char: Char, edges: Edges, cell: Cell) -> Bool {
+  opaque
+  any picture: Picture {
+    @prints(Int(char), picture, cell) and picture.edges().includes(edges)
+  }
+}
+
+pub fn convert(font: Font, cell: Cell, request: Request) -> Conversion {
+  // A character's own picture is its drawing, fitted to the cell.
+  claim if succeeds { glyphs.are_glyphs_of(result.fitted, font, cell) }
+
+  // Rule 1: a required character is in its slot, with its own picture.
+  claim if succeeds {
+    every char, slot in request.required {
+      result.slot_for(Int(char)) == slot and result.prints_as(Int(char), char, cell)
+    }
+  }
+
+  // Rule 2: the table has the slots that were asked for, and no lookup points outside it.
+  claim if succeeds {
+    result.glyph_file.size == request.slot_count * (cell.height * export.stride(cell))
+      and export.is_searchable(result.lookup_file)
+      and every code: u32 { 0 <= result.slot_for(code) < request.slot_count }
+  }
+
+  // Rules 3 and 5: a character shows its own pixels, or the report says what it shows and lacks.
+  claim if succeeds {
+    every char: Char { result.accounts_for(char, request.usage, cell) }
+  }
+
+  // Rule 4: whatever is printed for a line-drawing character touches the edges that its grid did.
+  claim if succeeds {
+    every char, drawing in font {
+      not lines.is_line(char) or result.prints_touching(char, drawing.picture.edges(), cell)
+    }
+  }
+
+  // Rule 6: glyphs.bin is the table that was packed, whose slots went to the most printed pictures.
+  claim if succeeds {
+    packing.is_awarded_by_usage(result.packed, result.fitted, request)
+      and every slot, held in result.packed.slots.pictures {
+        export.draws(result.glyph_file, slot, cell, held)
+      }
+  }
+
+  fitted = glyphs.collect(font, cell)
+  packed = packing.pack(fitted, request)
+  glyph_file = export.glyph_table(packed, cell)
+  lookup_file = export.lookup_table(packed)
+  header_file = export.c_header(packed, cell)
+  report_file = report.write(packed, fitted, request.usage, cell)
+  made = Conversion { fitted, packed, glyph_file, lookup_file, header_file, report_file }
+
+  prove is_consistent(made, request.usage, cell)
+  prove every char: Char { made.accounts_for(char, request.usage, cell) } by {
+    char_is_accounted_for(made, char, request.usage, cell)
+  }
+
+  prove every char, drawing in font {
+    if lines.is_line(char) { made.prints_touching(char, drawing.picture.edges(), cell) }
+  } by {
+    joins_are_touched(made, char, request.usage, cell)
+  }
+
+  prove every code: u32 { 0 <= made.slot_for(code) < request.slot_count } by {
+    code_is_in_table(made, code, request.usage, cell)
+  }
+
+  made
+}
+
+// What the stages of `convert` claim, which the lemmas below put together.
+spec fn is_consistent(made: Conversion, usage: Usage, cell: Cell) -> Bool {
+  Conversion { fitted, packed, .. } = made
+  (every _, glyph in fitted {
+    glyph.picture.width == cell.width and glyph.picture.height == cell.height
+  })
+    and (every char: Char {
+      packed.entries.has(char) == (fitted.has(char) or usage.has(char))
+    })
+    and (every char, entry in packed.entries {
+      packing.is_right(entry, char, packed.slots, fitted)
+    })
+    and packing.holds_own(packed.slots, packed.replacement_slot, packed.replacement, fitted)
+    and (every slot, held in packed.slots.pictures {
+      export.draws(made.glyph_file, slot, cell, held)
+    })
+    and (every char: Char { made.slot_for(Int(char)) == packed.slot_of(char) })
+    and every char, entry in packed.entries {
+      if entry.stand_in is some(stand_in) {
+        report.tells_stand_in(made.report_file, char, stand_in, packed, fitted, usage)
+      } else {
+        not fitted.has(char) or report.tells_clipping(made.report_file, char, fitted[char])
+      }
+    }
+}
+
+proof fn held_picture_is_printed(
+  made: Conversion,
+  char: Char,
+  shown: Char,
+  usage: Usage,
+  cell: Cell,
+) {
+  require is_consistent(made, usage, cell)
+  require packing.holds_own(made.packed.slots, made.packed.slot_of(char), shown, made.fitted)
+  claim made.prints_as(Int(char), shown, cell)
+
+  prove packing.is_resident(shown, made.packed.slots, made.fitted)
+  prove made.packed.entries.has(shown) and made.packed.entries[shown].stand_in is none
+}
+
+proof fn char_is_accounted_for(made: Conversion, char: Char, usage: Usage, cell: Cell) {
+  require is_consistent(made, usage, cell)
+  claim made.accounts_for(char, usage, cell)
+
+  if made.packed.entries.get(char) is some(entry) {
+    prove packing.is_right(entry, char, made.packed.slots, made.fitted)
+    held_picture_is_printed(made, char, entry.stand_in else char, usage, cell)
+  } else {
+    held_picture_is_printed(made, char, made.packed.replacement, usage, cell)
+  }
+}
+
+proof fn joins_are_touched(made: Conversion, char: Char, usage: Usage, cell: Cell) {
+  require is_consistent(made, usage, cell), made.fitted.has(char)
+  claim made.prints_touching(char, made.fitted[char].joins, cell)
+
+  entry = made.packed.entries[char]
+  prove packing.is_right(entry, char, made.packed.slots, made.fitted)
+  shown = entry.stand_in else char
+  held_picture_is_printed(made, char, shown, usage, cell)
+  prove made.fitted[shown].picture.edges().includes(made.fitted[char].joins)
+}
+
+proof fn code_is_in_table(made: Conversion, code: u32, usage: Usage, cell: Cell) {
+  require is_consistent(made, usage, cell)
+  require Char.of(code) is not none or made.slot_for(code) == made.packed.replacement_slot
+  claim 0 <= made.slot_for(code) < made.packed.slots.pictures.size
+
+  if Char.of(code) is some(char) { prove made.slot_for(Int(char)) == made.packed.slot_of(char) }
+}
