@@ -13,6 +13,10 @@ import ./samples { Usage }
 import ./slots { SlotCount }
 import ./source { Mistake }
 
+// Only `save` changes files, and only `run` calls it.
+claim never uses files except [files.read, save]
+claim never uses save except [run]
+
 // Fits a large bitmap font into a small table of equally sized glyphs.
 data Options {
   font: cli.File,  // the font, drawn as text grids
@@ -101,7 +105,43 @@ fn save(path: Path, outputs: [Output]) {
   })
 }
 
+spec fn has_output(outputs: [Output], name: Str, contents: [u8]) -> Bool {
+  any output in outputs { output.name == name and output.contents == contents }
+}
+
 fn run(options: Options) {
+  claim before conversion.convert(_, cell, request) {
+    request.slot_count == options.slots
+      and cell.width == options.cell.width
+      and cell.height == options.cell.height
+      and (options.descent is none
+        or options.descent is some(rows) and cell.height - cell.ascent == rows)
+  }
+
+  // What's saved is what `convert` made, so its claims are about the files.
+  claim before save(_, outputs) {
+    last conversion.convert returned made
+      and outputs.size == 4
+      and has_output(outputs, "glyphs.bin", made.glyph_file)
+      and has_output(outputs, "lookup.bin", made.lookup_file)
+      and has_output(outputs, "font.h", made.header_file)
+      and has_output(outputs, "report.txt", made.report_file)
+  }
+
+  // Rule 7: a run that's refused changes no file, and every input is checked before a save.
+  claim if fails Failure.refused(_) | Failure.bad_option(_) | Failure.read_failed(_) {
+    save never called
+  }
+
+  claim before save(folder, outputs) {
+    last refuse_overwriting(checked, checked_folder, checked_outputs) returned _
+      and checked_folder == folder
+      and checked_outputs == outputs
+      and checked.has(options.font)
+      and (every sample in options.samples { checked.has(sample) })
+      and (options.required is none or options.required is some(file) and checked.has(file))
+  }
+
   choices = replacements(options.replacement)
   drawings = load(options.font, contents => font.parse(contents))
   request = Request {

@@ -77,11 +77,21 @@ test "a run that's refused says why, and changes no file" with scenarios {
 }
 
 test "an input is never overwritten" with scenarios {
+  name = each("glyphs.bin", "lookup.bin", "font.h", "report.txt")
+  (inputs, contents) = each(
+    ("{name}", "chars ?\n#"),
+    ("font {name}", "abc"),
+    ("font log {name}", "abc"),
+    ("font --require {name}", "2 a"),
+  )
+
   with_tool(() => {
-    write_file("report.txt", "abc")
-    expect run_command("font report.txt -o .")
-      == failure(2, "report.txt is an input, and would be overwritten")
-    expect read_file("report.txt") == "abc" and read_file("glyphs.bin") is none
+    write_file(name, contents)
+    expect run_command("{inputs} -o .")
+      == failure(2, "{name} is an input, and would be overwritten")
+    for output in ["glyphs.bin", "lookup.bin", "font.h", "report.txt"] {
+      expect read_file(output) == if output == name { "{contents}" } else { none }
+    }
   })
 }
 
