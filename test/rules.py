@@ -3,21 +3,22 @@
 
 It shares no code with the program. Give it a number of characters to try another size.
 """
-import collections, os, random, re, struct, subprocess, sys
+import collections, functools, os, random, re, struct, subprocess, sys
 
 CHARACTERS = int(sys.argv[1]) if len(sys.argv) > 1 else 65_000
 LINES = range(0x2500, 0x25A0)
+STROKES = {*range(0x2500, 0x2571), *range(0x2574, 0x2580), 0x2320, 0x2321, *range(0x239B, 0x23B8)}
+SHADES = {0x2591, 0x2592, 0x2593}
+ALL_LINES = {*LINES, 0x2320, 0x2321, *range(0x239B, 0x23BE), *range(0x1FB00, 0x1FBB0)}
 rng = random.Random(1)
+
+Drawing = collections.namedtuple("Drawing", "rows descent")
+Cell = collections.namedtuple("Cell", "width height ascent")
+Glyph = collections.namedtuple("Glyph", "pixels clipped nudge")
 
 
 def ink(rows):
     return {(x, y) for y, row in enumerate(rows) for x, pixel in enumerate(row) if pixel == "#"}
-
-
-def at_origin(pixels):
-    left = min((x for x, _ in pixels), default=0)
-    top = min((y for _, y in pixels), default=0)
-    return {(x - left, y - top) for x, y in pixels}
 
 
 def edges(pixels, width, height):
@@ -26,22 +27,63 @@ def edges(pixels, width, height):
     return {edge for edge, is_touched in touched.items() if is_touched}
 
 
-def random_rows(code):
-    if code in LINES:  # Sparse, so that each touches only some edges.
-        return ["".join(rng.choices("#.", [1, 15], k=8)) for _ in range(16)]
+def nudge(positions, room):
+    """The shortest move along one axis that brings all the ink in, or else fills the room with it."""
+    if not positions:
+        return 0
+    flush = [-min(positions), room - 1 - max(positions)]
+    return min(range(min(flush), max(flush) + 1), key=abs)
+
+
+def aligned(drawing, cell):
+    rows, pixels = drawing.rows, ink(drawing.rows)
+    left, top = (cell.width - len(rows[0])) // 2, cell.ascent + drawing.descent - len(rows)
+    right = nudge({x + left for x, _ in pixels}, cell.width)
+    down = nudge({y + top for _, y in pixels}, cell.height)
+    moved = {(x, y): (x + left + right, y + top + down) for x, y in pixels}
+    kept = {at: (x, y) for at, (x, y) in moved.items() if 0 <= x < cell.width and 0 <= y < cell.height}
+    return Glyph(frozenset(kept.values()), pixels - kept.keys(), (right, down))
+
+
+def resized(code, rows, cell):
+    width, height, pixels = len(rows[0]), len(rows), ink(rows)
+
+    def reach(at, size, room):
+        if code not in STROKES:
+            return {at * room // size, *range(at * room // size, (at + 1) * room // size)}
+        middle = sorted([0, at + (room - size) // 2, room - 1])[1]
+        return range(0 if at == 0 else middle, room if at == size - 1 else middle + 1)
+
+    if code in SHADES:
+        tiled = {(x, y) for x in range(cell.width) for y in range(cell.height) if (x % width, y % height) in pixels}
+        if edges(tiled, cell.width, cell.height) >= edges(pixels, width, height):
+            return Glyph(frozenset(tiled), set(), (0, 0))
+    spread = {(a, b) for x, y in pixels for a in reach(x, width, cell.width) for b in reach(y, height, cell.height)}
+    return Glyph(frozenset(spread), set(), (0, 0))
+
+
+def random_drawing(code):
+    if code in ALL_LINES:  # Sparse, so that each touches only some edges.
+        return Drawing(["".join(rng.choices("#.", [1, 15], k=8)) for _ in range(16)], 4)
+
+    # Blank margins, and the grid's own size and descent, all bear on where the ink belongs.
     width = 16 if code >= 0x3000 else 8
-    return [f"{rng.getrandbits(width):0{width}b}".replace("0", ".").replace("1", "#") for _ in range(16)]
+    above, below, left, right = rng.choices([0, 0, 1, 2, 3], k=4)
+    inked = width - left - right
+    rows = [f"{rng.getrandbits(inked):0{inked}b}" for _ in range(rng.randint(6, 16 - above - below))]
+    rows = ["0" * width] * above + ["0" * left + row + "0" * right for row in rows] + ["0" * width] * below
+    narrower = rng.randrange(2)
+    return Drawing([row[narrower:].replace("0", ".").replace("1", "#") for row in rows], rng.randint(-1, 5))
 
 
 def make_inputs():
     codes = [code for code in range(0x20, 0x110000) if not 0xD800 <= code <= 0xDFFF][:CHARACTERS]
-    font = {code: random_rows(code) for code in codes}
+    font = {code: random_drawing(code) for code in codes}
     for code in range(0x400, 0x440):  # Twins, which have to share.
         font[code] = font[code - 0x3C0]
     with open("font.txt", "w") as file:
-        file.write("descent 4\n")
-        for code, rows in font.items():
-            file.write(f"chars U+{code:04X}\n" + "\n".join(rows) + "\n")
+        for code, (rows, descent) in font.items():
+            file.write(f"descent {descent}\nchars U+{code:04X}\n" + "\n".join(rows) + "\n")
 
     used = rng.sample(codes[0x80:], 600) + list(range(0x400, 0x420)) + rng.sample(LINES, 40)
     rng.shuffle(used)
@@ -63,42 +105,62 @@ def read_table(width, height):
 
 
 def read_report():
-    """Returns each substituted character's stand-in, and each clipped character's drawing."""
+    """Returns each character's stand-in, its drawing if it was clipped, and its nudge."""
     report = open("out/report.txt", encoding="utf-8").read()
     stand_ins = {}
     for first, last, stand_in in re.findall(r"^U\+(\w+)(?:\.\.U\+(\w+)| \S)? -> U\+(\w+)", report, re.M):
         for code in range(int(first, 16), int(last or first, 16) + 1):
             stand_ins[code] = int(stand_in, 16)
     clippings = re.findall(r"^U\+(\w+)(?: \S)? lost .*\n((?:  .*\n)+)", report, re.M)
-    return stand_ins, {int(code, 16): rows.split() for code, rows in clippings}
+    nudges = {}
+    for code, moves in re.findall(r"^U\+(\w+)(?: \S)? moved (.*)", report, re.M):
+        moved = collections.Counter({way: int(far) for far, way in map(str.split, moves.split(" and "))})
+        nudges[int(code, 16)] = (moved["right"] - moved["left"], moved["down"] - moved["up"])
+    return stand_ins, {int(code, 16): rows.split() for code, rows in clippings}, nudges
 
 
-def check(font, usage, required, width, height, slots):
+def cell_for(font, width, height, descent):
+    if descent is not None:
+        return Cell(width, height, height - descent)
+    ascent = max(len(font[code].rows) - font[code].descent for code in range(0x20, 0x7F))
+    descent = max(font[code].descent for code in range(0x20, 0x7F))
+    return Cell(width, height, ascent + (height - ascent - descent) // 2)
+
+
+def check(font, usage, required, width, height, slots, descent=None):
     subprocess.run(
         [os.environ["PROGRAM"], "font.txt", "sample.txt", "--require", "required.txt", "-o", "out"]
-        + ["--cell", f"{width}x{height}", "--slots", str(slots)],
+        + ["--cell", f"{width}x{height}", "--slots", str(slots)]
+        + ([] if descent is None else ["--descent", str(descent)]),
         check=True,
     )
     table = read_table(width, height)
     (count, replacement), *rows = struct.iter_unpack("<II", open("out/lookup.bin", "rb").read())
     lookup = dict(rows)
-    stand_ins, clipped = read_report()
+    stand_ins, clipped, nudges = read_report()
+    cell = cell_for(font, width, height, descent)
+
+    @functools.cache
+    def glyph(code):
+        return resized(code, font[code].rows, cell) if code in ALL_LINES else aligned(font[code], cell)
 
     assert len(table) == slots and count == len(lookup) and rows == sorted(rows)
     assert max(replacement, *lookup.values()) < slots
     for code, slot in required.items():
         assert lookup[code] == slot and code not in stand_ins, hex(code)
 
-    for code, rows in font.items():
+    for code, (rows, _) in font.items():
         slot = lookup.get(code, replacement)
-        if code in LINES:
+        if code in ALL_LINES:
             assert edges(table[slot], width, height) >= edges(ink(rows), 8, 16), hex(code)
         if code in stand_ins:
             assert stand_ins[code] not in stand_ins and lookup[stand_ins[code]] == slot, hex(code)
-        elif code < 0x2320 or 0x3000 <= code < 0x1FB00:  # No line-drawing characters are among these.
-            kept = clipped.get(code, rows)
-            assert [row.replace("x", "#") for row in kept] == rows, hex(code)
-            assert at_origin(table[slot]) == at_origin(ink(kept)), hex(code)
+            continue
+        assert table[slot] == glyph(code).pixels, hex(code)
+        assert nudges.get(code, (0, 0)) == glyph(code).nudge, hex(code)
+        marked = clipped.get(code, rows)
+        assert [row.replace("x", "#") for row in marked] == rows, hex(code)
+        assert ink(rows) - ink(marked) == glyph(code).clipped, hex(code)
 
     # A slot that's neither required nor kept back is in more demand than any character that lost.
     demand = collections.Counter()
@@ -115,3 +177,4 @@ inputs = make_inputs()
 check(*inputs, width=8, height=16, slots=256)
 check(*inputs, width=6, height=11, slots=128)
 check(*inputs, width=19, height=24, slots=512)
+check(*inputs, width=9, height=14, slots=300, descent=3)
