@@ -3,13 +3,23 @@
 
 It shares no code with the program. Give it a number of characters to try another size.
 """
-import collections, functools, os, random, re, struct, subprocess, sys
+import collections, functools, os, random, re, struct, subprocess, sys, unicodedata
 
 CHARACTERS = int(sys.argv[1]) if len(sys.argv) > 1 else 65_000
 LINES = range(0x2500, 0x25A0)
 STROKES = {*range(0x2500, 0x2571), *range(0x2574, 0x2580), 0x2320, 0x2321, *range(0x239B, 0x23B8)}
 SHADES = {0x2591, 0x2592, 0x2593}
 ALL_LINES = {*LINES, 0x2320, 0x2321, *range(0x239B, 0x23BE), *range(0x1FB00, 0x1FBB0)}
+ACUTE, DOT_BELOW, CEDILLA = 0x301, 0x323, 0x327
+ACCENTS = {0x300, ACUTE, 0x302, 0x303, 0x308, DOT_BELOW, CEDILLA}
+
+# These letters are left out of the font. Each has an ASCII letter and one of those accents.
+SPLIT = {code: tuple(map(ord, unicodedata.normalize("NFD", chr(code)))) for code in range(0xC0, 0x1F00)}
+COMPOSABLE = {
+    code: parts
+    for code, parts in SPLIT.items()
+    if len(parts) == 2 and parts[0] < 0x80 and chr(parts[0]) not in "gij" and parts[1] in ACCENTS
+}
 rng = random.Random(1)
 
 Drawing = collections.namedtuple("Drawing", "rows descent")
@@ -62,7 +72,37 @@ def resized(code, rows, cell):
     return Glyph(frozenset(spread), set(), (0, 0))
 
 
+def extent(pixels):
+    xs, ys = [x for x, _ in pixels], [y for _, y in pixels]
+    return min(xs), min(ys), max(xs) + 1, max(ys) + 1
+
+
+def composed(letter, accent, mark, cell):
+    """Puts the accent on the letter, with a row between them unless that would overhang more."""
+    pixels, mark_pixels = ink(letter.rows), ink(mark.rows)
+    left, top, right, bottom = extent(pixels)
+    mark_left, mark_top, mark_right, mark_bottom = extent(mark_pixels)
+    across = left - mark_left + (right - left + (accent == ACUTE) - (mark_right - mark_left)) // 2
+
+    def layout(gap):
+        down = {DOT_BELOW: bottom + gap - mark_top, CEDILLA: bottom - mark_top}.get(accent, top - gap - mark_bottom)
+        both = pixels | {(x + across, y + down) for x, y in mark_pixels}
+        first, above, last, below = extent(both)
+        width = len(letter.rows[0])
+        margin = max(0, -first, last - width)
+        rows = ["".join(".#"[(x, y) in both] for x in range(-margin, width + margin)) for y in range(above, below)]
+        return Drawing(rows, letter.descent + below - len(letter.rows))
+
+    def overhang(drawing):
+        ascent = len(drawing.rows) - drawing.descent
+        return max(ascent - cell.ascent, 0) + max(drawing.descent - (cell.height - cell.ascent), 0)
+
+    return min(layout(1), layout(0), key=overhang)
+
+
 def random_drawing(code):
+    if code in ACCENTS:
+        return Drawing(["....", "." + "".join(rng.choices("#.", k=3)), f".#{rng.choice('#.')}.", "...."], -8)
     if code in ALL_LINES:  # Sparse, so that each touches only some edges.
         return Drawing(["".join(rng.choices("#.", [1, 15], k=8)) for _ in range(16)], 4)
 
@@ -76,9 +116,17 @@ def random_drawing(code):
     return Drawing([row[narrower:].replace("0", ".").replace("1", "#") for row in rows], rng.randint(-1, 5))
 
 
+def has_repeated_row(drawing):
+    _, top, _, bottom = extent(ink(drawing.rows))
+    return any(drawing.rows[y] == drawing.rows[y - 1] for y in range(top + 1, bottom))
+
+
 def make_inputs():
     codes = [code for code in range(0x20, 0x110000) if not 0xD800 <= code <= 0xDFFF][:CHARACTERS]
-    font = {code: random_drawing(code) for code in codes}
+    font = {code: random_drawing(code) for code in codes if code not in COMPOSABLE}
+    for letter, _ in COMPOSABLE.values():  # With no repeated row, a letter is never shortened.
+        while has_repeated_row(font[letter]):
+            font[letter] = random_drawing(letter)
     for code in range(0x400, 0x440):  # Twins, which have to share.
         font[code] = font[code - 0x3C0]
     with open("font.txt", "w") as file:
@@ -86,13 +134,14 @@ def make_inputs():
             file.write(f"descent {descent}\nchars U+{code:04X}\n" + "\n".join(rows) + "\n")
 
     used = rng.sample(codes[0x80:], 600) + list(range(0x400, 0x420)) + rng.sample(LINES, 40)
+    used += list(COMPOSABLE)
     rng.shuffle(used)
     sample = rng.choices(used, [1 / (rank + 1) for rank in range(len(used))], k=500_000)
     with open("sample.txt", "w", encoding="utf-8") as file:
         file.write("".join(map(chr, sample)))
     with open("required.txt", "w") as file:
-        file.write("0x20 U+0020..U+007E\n0 U+0401\n")  # U+0401 is A's twin.
-    return font, collections.Counter(sample), {code: code for code in range(0x20, 0x7F)} | {0x401: 0}
+        file.write("0x20 U+0020..U+007E\n0 U+0401\n1 U+00E9\n")  # U+0401 is A's twin.
+    return font, collections.Counter(sample), {code: code for code in range(0x20, 0x7F)} | {0x401: 0, 0xE9: 1}
 
 
 def read_table(width, height):
@@ -105,7 +154,7 @@ def read_table(width, height):
 
 
 def read_report():
-    """Returns each character's stand-in, its drawing if it was clipped, and its nudge."""
+    """Returns each character's stand-in, its drawing if it was clipped, its nudge and its parts."""
     report = open("out/report.txt", encoding="utf-8").read()
     stand_ins = {}
     for first, last, stand_in in re.findall(r"^U\+(\w+)(?:\.\.U\+(\w+)| \S)? -> U\+(\w+)", report, re.M):
@@ -116,7 +165,9 @@ def read_report():
     for code, moves in re.findall(r"^U\+(\w+)(?: \S)? moved (.*)", report, re.M):
         moved = collections.Counter({way: int(far) for far, way in map(str.split, moves.split(" and "))})
         nudges[int(code, 16)] = (moved["right"] - moved["left"], moved["down"] - moved["up"])
-    return stand_ins, {int(code, 16): rows.split() for code, rows in clippings}, nudges
+    sums = re.findall(r"^U\+(\w+) \S = U\+(\w+) \S \+ U\+(\w+)$", report, re.M)
+    parts = {int(code, 16): (int(letter, 16), int(accent, 16)) for code, letter, accent in sums}
+    return stand_ins, {int(code, 16): rows.split() for code, rows in clippings}, nudges, parts
 
 
 def cell_for(font, width, height, descent):
@@ -137,8 +188,11 @@ def check(font, usage, required, width, height, slots, descent=None):
     table = read_table(width, height)
     (count, replacement), *rows = struct.iter_unpack("<II", open("out/lookup.bin", "rb").read())
     lookup = dict(rows)
-    stand_ins, clipped, nudges = read_report()
+    stand_ins, clipped, nudges, parts = read_report()
     cell = cell_for(font, width, height, descent)
+    font = font | {
+        code: composed(font[letter], accent, font[accent], cell) for code, (letter, accent) in COMPOSABLE.items()
+    }
 
     @functools.cache
     def glyph(code):
@@ -161,6 +215,8 @@ def check(font, usage, required, width, height, slots, descent=None):
         marked = clipped.get(code, rows)
         assert [row.replace("x", "#") for row in marked] == rows, hex(code)
         assert ink(rows) - ink(marked) == glyph(code).clipped, hex(code)
+
+    assert len(parts) > 1 and parts == {code: pair for code, pair in COMPOSABLE.items() if code not in stand_ins}
 
     # A slot that's neither required nor kept back is in more demand than any character that lost.
     demand = collections.Counter()
