@@ -20,6 +20,12 @@ COMPOSABLE = {
     for code, parts in SPLIT.items()
     if len(parts) == 2 and parts[0] < 0x80 and chr(parts[0]) not in "gij" and parts[1] in ACCENTS
 }
+
+# These are left out too, and their uses count for a lookalike.
+LACKING = {ord(lacking): ord(lookalike) for lacking, lookalike in ["╔┌", "═─", "●•", "βß"]}
+
+# Each of these groups has one drawing, so it may deserve a slot that none of its members does alone.
+GROUPS = [range(first, first + 8) for first in range(0x4E00, 0x4E00 + 40 * 8, 8)]
 rng = random.Random(1)
 
 Drawing = collections.namedtuple("Drawing", "rows descent")
@@ -123,12 +129,14 @@ def has_repeated_row(drawing):
 
 def make_inputs():
     codes = [code for code in range(0x20, 0x110000) if not 0xD800 <= code <= 0xDFFF][:CHARACTERS]
-    font = {code: random_drawing(code) for code in codes if code not in COMPOSABLE}
+    font = {code: random_drawing(code) for code in codes if code not in COMPOSABLE and code not in LACKING}
     for letter, _ in COMPOSABLE.values():  # With no repeated row, a letter is never shortened.
         while has_repeated_row(font[letter]):
             font[letter] = random_drawing(letter)
     for code in range(0x400, 0x440):  # Twins, which have to share.
         font[code] = font[code - 0x3C0]
+    for group in GROUPS:
+        font |= dict.fromkeys(group, random_drawing(group[0]))
     with open("font.txt", "w") as file:
         for code, (rows, descent) in font.items():
             file.write(f"descent {descent}\nchars U+{code:04X}\n" + "\n".join(rows) + "\n")
@@ -137,6 +145,8 @@ def make_inputs():
     used += list(COMPOSABLE)
     rng.shuffle(used)
     sample = rng.choices(used, [1 / (rank + 1) for rank in range(len(used))], k=500_000)
+    sample += [code for rank, group in enumerate(GROUPS, 1) for code in group for _ in range(10 * rank)]
+    sample += [code for rank, code in enumerate(LACKING) for _ in range(150 * 3**rank)]
     with open("sample.txt", "w", encoding="utf-8") as file:
         file.write("".join(map(chr, sample)))
     with open("required.txt", "w") as file:
@@ -148,7 +158,12 @@ def read_table(width, height):
     data, row_bytes = open("out/glyphs.bin", "rb").read(), (width + 7) // 8
     assert len(data) % (height * row_bytes) == 0
     return [
-        {(x, y) for y in range(height) for x in range(width) if data[at + y * row_bytes + x // 8] & 0x80 >> x % 8}
+        frozenset(
+            (x, y)
+            for y in range(height)
+            for x in range(8 * row_bytes)
+            if data[at + y * row_bytes + x // 8] & 0x80 >> x % 8
+        )
         for at in range(0, len(data), height * row_bytes)
     ]
 
@@ -218,15 +233,24 @@ def check(font, usage, required, width, height, slots, descent=None):
 
     assert len(parts) > 1 and parts == {code: pair for code, pair in COMPOSABLE.items() if code not in stand_ins}
 
-    # A slot that's neither required nor kept back is in more demand than any character that lost.
+    for code, lookalike in LACKING.items():
+        assert lookalike in stand_ins or stand_ins[code] == lookalike, hex(code)
+        assert lookup.get(code, replacement) == lookup[stand_ins[code]], hex(code)
+
+    # A slot that's neither required nor kept back is in more demand than any picture that lost.
     demand = collections.Counter()
     for code, uses in usage.items():
-        if code not in stand_ins:
-            demand[lookup[code]] += uses
+        wanted = LACKING.get(code, code)
+        demand[glyph(wanted).pixels] += uses
+        assert (wanted in stand_ins) == (glyph(wanted).pixels not in table), hex(code)
     kept_back = {replacement, *required.values()}
-    most_missed = max((uses for code, uses in usage.items() if code in stand_ins), default=0)
-    undeserved = [slot for slot in range(slots) if slot not in kept_back and demand[slot] < most_missed]
-    assert len(undeserved) <= 1 and set(undeserved) <= {lookup.get(code) for code in LINES}
+    most_missed = max(uses for pixels, uses in demand.items() if pixels not in table)
+    undeserved = [slot for slot in range(slots) if slot not in kept_back and demand[table[slot]] < most_missed]
+    assert len(undeserved) <= 1 and set(undeserved) <= {lookup.get(code) for code in ALL_LINES}
+
+    # Only required characters may hold one picture in two slots.
+    holders = collections.Counter(table)
+    assert all(holders[table[slot]] == 1 for slot in range(slots) if slot not in required.values())
 
 
 inputs = make_inputs()
