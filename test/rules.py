@@ -1,7 +1,8 @@
 #!/usr/bin/env python3
 """Checks the rules of NOTES.md on a large random font, by the files that $PROGRAM writes.
 
-It shares no code with the program. Give it a number of characters to try another size.
+It shares no code with the program. Give it a number of characters to try another size, from 10,000 up,
+so that the font reaches the box characters that the sample prints.
 """
 import collections, functools, os, random, re, struct, subprocess, sys, unicodedata
 
