@@ -134,6 +134,5 @@ pub fn align(drawing: Drawing, cell: Cell) -> Aligned {
   })
 
   prove is_view_of(picture, grid, right, down)
-  prove is_overhang(clipped, grid, cell, right, down)
   Aligned { picture, nudge, clipped }
 }

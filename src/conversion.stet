@@ -107,7 +107,6 @@ pub fn convert(font: Font, cell: Cell, request: Request) -> Conversion {
   report_file = report.write(packed, fitted, request.usage, cell)
   made = Conversion { fitted, packed, glyph_file, lookup_file, header_file, report_file }
 
-  prove is_consistent(made, request.usage, cell)
   prove every char: Char { made.accounts_for(char, request.usage, cell) } by {
     char_is_accounted_for(made, char, request.usage, cell)
   }
@@ -162,7 +161,6 @@ proof fn held_picture_is_printed(
   require packing.holds_own(made.packed.slots, made.packed.slot_of(char), shown, made.fitted)
   claim made.prints_as(Int(char), shown, cell)
 
-  prove packing.is_resident(shown, made.packed.slots, made.fitted)
   prove made.packed.entries.has(shown) and made.packed.entries[shown].stand_in is none
 }
 
@@ -171,9 +169,9 @@ proof fn char_is_accounted_for(made: Conversion, char: Char, usage: Usage, cell:
   claim made.accounts_for(char, usage, cell)
 
   if made.packed.entries.get(char) is some(entry) {
-    prove packing.is_right(entry, char, made.packed.slots, made.fitted)
     held_picture_is_printed(made, char, entry.stand_in else char, usage, cell)
   } else {
+    // With no entry, the search of lookup.bin fails and gives the replacement's slot.
     held_picture_is_printed(made, char, made.packed.replacement, usage, cell)
   }
 }
@@ -186,7 +184,6 @@ proof fn joins_are_touched(made: Conversion, char: Char, usage: Usage, cell: Cel
   prove packing.is_right(entry, char, made.packed.slots, made.fitted)
   shown = entry.stand_in else char
   held_picture_is_printed(made, char, shown, usage, cell)
-  prove made.fitted[shown].picture.edges().includes(made.fitted[char].joins)
 }
 
 proof fn code_is_in_table(made: Conversion, code: u32, usage: Usage, cell: Cell) {

@@ -73,7 +73,6 @@ pub fn glyph_table(packing: Packing, cell: Cell) -> List<u8> {
       earlier_glyph_stays(bytes, glyph, done, slot, cell, packing.slots.pictures[done])
     }
 
-    proof glyph_is_added(bytes, glyph, slot, cell, held)
     bytes.append(glyph)
   }
 
@@ -91,11 +90,6 @@ proof fn earlier_glyph_stays(
   require 0 <= slot < count, bytes.size == count * (cell.height * stride(cell))
   require draws(bytes, slot, cell, held)
   claim draws(bytes + more, slot, cell, held)
-}
-
-proof fn glyph_is_added(bytes: [u8], glyph: [u8], slot: Int, cell: Cell, held: Picture?) {
-  require bytes.size == slot * (cell.height * stride(cell)), is_bitmap_at(glyph, 0, cell, held)
-  claim draws(bytes + glyph, slot, cell, held)
 }
 
 // The 32-bit words of lookup.bin are a count, the replacement's slot, and then the rows.

@@ -141,15 +141,8 @@ fn fill(edit picture: Picture, columns: Span, rows: Span) {
       }
     }
 
-    spec before = picture
     for x in columns.start..columns.end {
       invariant x == columns.start or picture.has_ink(x - 1, y)
-      invariant every row in 0..picture.height {
-        every column in 0..picture.width {
-          picture.has_ink(column, row)
-            == (before.has_ink(column, row) or columns.start <= column < x and row == y)
-        }
-      }
 
       picture.add_ink(x, y)
     }

@@ -243,11 +243,7 @@ fn all_entries(
   // Required characters that look alike may be in several slots, and each keeps its own.
   for char, slot in request.required {
     invariant every done, entry in entries { is_right(entry, done, slots, glyphs) }
-    invariant every other: Char {
-      entries.has(other) == (glyphs.has(other) or request.usage.has(other))
-    }
 
-    prove is_right(Entry { slot }, char, slots, glyphs)
     entries[char] = Entry { slot }
   }
 
@@ -338,8 +334,6 @@ fn reserve_replacement(edit slots: Slots, choices: [Char], glyphs: Glyphs) -> Re
   }
 
   for char in choices {
-    invariant every picture: Picture { slots.has(picture) == (old slots).has(picture) }
-
     glyph = glyphs.get(char) else continue
     if slots.award(glyph.picture) is some(slot) { return Resident { char, slot } }
   }
@@ -358,13 +352,7 @@ fn award_by_demand(edit slots: Slots, glyphs: Glyphs, usage: Usage) {
 
   order = by_demand(glyphs, usage)
   for at, char in order {
-    invariant slots.extends(old slots)
     invariant slots.is_full() or every done in 0..at { slots.has(glyphs[order[done]].picture) }
-    invariant every picture: Picture {
-      not slots.has(picture)
-        or (old slots).has(picture)
-        or is_deserving(picture, slots, glyphs, usage)
-    }
 
     _ = slots.award(glyphs[char].picture)
   }

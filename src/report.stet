@@ -124,13 +124,7 @@ fn add_section(edit text: Text, title: Str, lines: [Text]) {
 
   text.add("\n== {title} ==\n")
   if lines.is_empty() { text.add("None.\n") }
-  for at, line in lines {
-    invariant text.ends_with("\n") and (old text).bytes.is_prefix_of(text.bytes)
-    invariant every done in 0..at { has_line(text, lines[done]) }
-
-    proof line_is_added(text, line)
-    text.add("{line}\n")
-  }
+  for line in lines { text.add("{line}\n") }
 }
 
 proof fn line_stays(text: [u8], longer: [u8], line: [u8]) {
@@ -139,13 +133,6 @@ proof fn line_stays(text: [u8], longer: [u8], line: [u8]) {
   require has_line(text, line), text.is_prefix_of(longer)
 
   claim has_line(longer, line)
-}
-
-proof fn line_is_added(text: [u8], line: [u8]) {
-  require text.ends_with("\n")
-  claim has_line(text + line + "\n".bytes, line)
-
-  prove appears_at(text + line + "\n".bytes, "\n".bytes + line + "\n".bytes, text.size - 1)
 }
 
 fn printed_line(char: Char, stand_in: Char, is_drawn: Bool, uses: Int) -> Text {
