@@ -37,6 +37,8 @@
   ones, then clipped or unprintable ones, each in order of code point.
 - A character with no slot shows the first of these that has one: a lookalike (ế as ê and then e, ╔ as
   ┌), the other case, for a line the closest line that touches its edges, and last the replacement.
+- Only a line-drawing character saves a slot from being kept back for lines. A replacement that
+  touches the same edges doesn't, so a table with one slot for the two of them is refused.
 - The replacement always has a slot. `?` serves if U+FFFD isn't in the font or has no room.
 - A required character that can't be drawn or composed is refused. Two may have one slot only if
   their pixels match, and one character can't have two slots.

@@ -124,6 +124,12 @@ test "a table with no room for a line is refused" {
   expect packed(2, "", "0 ? ─", boxes) fails Refusal.no_room_for_line('│')
 }
 
+test "a line is kept back even if the replacement touches its edges" {
+  framed = "chars ? ┼\n### .#.\n#.# ###\n### .#."
+  expect packed(2, "", font_text: framed).layout() == "┼ ?"
+  expect packed(1, "", font_text: framed) fails Refusal.no_replacement(_)
+}
+
 table Letter | char: Char | shape: Int {
   latin_a    | 'A'        | 0
   cyrillic_a | 'А'        | 0

@@ -232,6 +232,7 @@ def check(font, usage, required, width, height, slots, descent=None):
         assert [row.replace("x", "#") for row in marked] == rows, hex(code)
         assert ink(rows) - ink(marked) == glyph(code).clipped, hex(code)
 
+    assert all(code in font and code not in stand_ins and glyph(code).clipped for code in clipped)
     assert len(parts) > 1 and parts == {code: pair for code, pair in COMPOSABLE.items() if code not in stand_ins}
 
     for code, lookalike in LACKING.items():
