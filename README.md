@@ -69,17 +69,37 @@ No file is replaced until all four are written. A crash or a disk fault while th
 place can still leave some old and some new, so run it again.
 
 ## How far it's checked
-**Proved,** of the table that's worked out in memory, whenever the font isn't refused:
-- Each required character is in its slot, with its own picture.
-- The table has the number of slots that was asked for, and no character points outside it.
-- Every character of the font has a slot. That holds its own fitted picture, or else the picture of
-  the character that's recorded as its stand-in.
-- A line-drawing character touches every edge that its grid touched, after resizing and even when
-  it's shown by a stand-in.
-- When an ordinary character is aligned, each inked pixel is in the cell or recorded as clipped.
+**Proved,** from the parsed inputs to the bytes of glyphs.bin, lookup.bin and report.txt, for every
+run that isn't refused. The claims are on `convert`, in src/conversion.stet.
+- The lookup gives each required character its slot, and that slot has its own picture.
+- The table has the number of slots that was asked for. The lookup is sorted, and leads no code point
+  outside the table, even one that it leaves to the replacement.
+- A character shows its own picture, bit for bit, whenever that's in the table. Any other character of
+  the font or the samples shows a stand-in that the report names. The rest show the replacement.
+- An ordinary character's own picture is its drawing and no other ink, centered and on the baseline.
+  It's nudged only if it would overhang, and clipped only if it can't fit. If it's in the table, the
+  report marks each pixel that was clipped.
+- A line-drawing character's own picture is its grid, extended, scaled or repeated. Whatever is shown
+  for it touches every edge that its grid touched.
+- No glyph goes without a slot while one is empty, or holds a picture that's printed less and isn't
+  kept back. What's kept back is the required characters, the replacement, and lines for which no line
+  that was kept before them can stand in.
 
-**Only tested:** reading the inputs; writing the four files, including that the report lists every
-stand-in and clipped pixel; which characters count as line-drawing; composing; clipping no more than
-it must; awarding by usage; choosing stand-ins; and that a font is refused only when it has to be.
-test/rules.py checks the rules again from the written files, on a font of 65,000 characters. A font
-of that size takes under a second, and one with all of Unicode takes about 12 seconds and 1.4 GB.
+**Proved** in src/main.stet: the options' cell, descent and slots are the ones used, and what's handed
+over to be saved is what `convert` made. Nothing is saved by a run that's refused, or before every
+input has passed the check against overwriting.
+
+**Only tested,** which is where those proofs stop:
+- Reading the font, the samples and the required list, and finding the baseline without `--descent`.
+- Composing. The proofs take a composed letter's drawing as given, even if it was shortened.
+- Choosing a stand-in, and the lookalike that a lacking character's uses count for. How far a nudge
+  goes. Which lines are kept back, and which slot each picture gets.
+- That a run isn't refused when there's room for all that's kept back.
+- All of font.h. test/example.sh compiles it, and compares it with the two binary files.
+- The wording of the report's lines, its counts and its other sections, and that it lists no
+  substitution or clipping that didn't happen.
+- Writing the files, and telling that an input is one of them.
+
+test/rules.py works out the pictures for itself, and checks rules 1 to 6 of NOTES.md from the written
+files, on a font of 65,000 characters. A font of that size takes under a second, and one with all of
+Unicode takes about 8 seconds and 1.2 GB.
