@@ -54,6 +54,13 @@ test "each option changes the table" with scenarios {
   })
 }
 
+test "a second list of required characters adds to the first" with scenarios {
+  with_tool(() => {
+    write_file("more_pins", "0 b")
+    expect glyph_bytes("{small} --require pins --require more_pins") == [0xc0, 0x80, 0x40]
+  })
+}
+
 test "a run that's refused says why, and changes no file" with scenarios {
   with_tool(() => {
     _ = glyph_bytes(small)
@@ -83,6 +90,7 @@ test "an input is never overwritten" with scenarios {
     ("font {name}", "abc"),
     ("font log {name}", "abc"),
     ("font --require {name}", "2 a"),
+    ("font --require {name} --require pins", "0 b"),
   )
 
   with_tool(() => {
