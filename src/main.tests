@@ -61,6 +61,39 @@ test "a second list of required characters adds to the first" with scenarios {
   })
 }
 
+type Drawn = Char where it is 'a'..='c'
+type FewSlots = Int where 0 <= it <= 5
+type ListNumber = Int where 0 <= it <= 2
+
+// One line of one of the required lists.
+data Pin { list: ListNumber, slot: FewSlots, char: Drawn }
+
+// The slot that lookup.bin lists for a character.
+fn listed_slot(char: Char) -> Int? {
+  lookup = try read_file_bytes("out/lookup.bin")
+  row = try lookup[8..].chunks(8).first_where(row => row.le32(0) == u32(Int(char)))
+  Int(try row.le32(4))
+}
+
+test "however the required characters are listed, each gets its slot or the run is refused" (
+  pins: [Pin; 3],
+) with scenarios {
+  with_tool(() => {
+    var arguments = "font log -o out --cell 2x1 --slots 6"
+    for list in Set.of(pins.map(pin => pin.list)) {
+      listed = pins.filter(pin => pin.list == list)
+      write_file("list{list}", listed.map(pin => "{pin.slot} {pin.char}\n").join(""))
+      arguments.add(" --require list{list}")
+    }
+
+    agree = pins.all(a => pins.all(b => (a.char == b.char) == (a.slot == b.slot)))
+    expect run_command(arguments).exit_code == if agree { 0 } else { 1 }
+    for pin in pins {
+      expect listed_slot(pin.char) == if agree { pin.slot } else { none }
+    }
+  })
+}
+
 test "a run that's refused says why, and changes no file" with scenarios {
   with_tool(() => {
     _ = glyph_bytes(small)
