@@ -22,7 +22,7 @@ The first operand is the font, and the others are samples of what the console wi
 | `--cell WxH` | 8x16 | the size of every glyph |
 | `--descent ROWS` | centers the font | how many of the cell's rows are below the baseline |
 | `--slots N` | 256 | the size of the table, up to 65,536 |
-| `--require FILE` | | characters that must be in certain slots |
+| `--require FILE` | | characters that must be in certain slots; repeat it for more lists |
 | `--replacement CHAR` | U+FFFD, or else `?` | what to show when nothing is like a character |
 
 It exits with 1 if an input has a mistake or the table can't hold what it must, with 2 for a wrong

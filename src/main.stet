@@ -8,7 +8,7 @@ import ./conversion
 import ./font
 import ./packing { Request }
 import ./report
-import ./required
+import ./required { Required }
 import ./samples { Usage }
 import ./slots { SlotCount }
 import ./source { Mistake }
@@ -25,7 +25,7 @@ data Options {
   cell: CellSize = CellSize { width: 8, height: 16 },  // the size of every glyph
   descent: u16?,  // rows below the baseline, if the font shouldn't just be centered
   slots: SlotCount = 256,  // how many glyphs the table has
-  required: cli.File?,  // a list of characters and the slots that they must have
+  required: List<cli.File>,  // a list of characters and the slots that they must have
   replacement: Text?,  // what to show when nothing is like a character, if not U+FFFD or ?
 }
   where descent is none or descent is some(rows) and rows <= cell.height,
@@ -51,6 +51,15 @@ fn mistake_in(file: cli.File, mistake: Mistake) -> Failure {
 fn load<T: Owned>(file: cli.File, parse: fn([u8]) -> T fails Mistake) -> T {
   contents = io.reader(file.path()).read_all() catch e { fail Failure.read_failed("{e}") }
   parse(contents) catch mistake { fail mistake_in(file, mistake) }
+}
+
+fn load_required(files: [cli.File]) -> Required {
+  var pinned = Map<Char, Size>()
+  for file in files {
+    pinned = load(file, contents => required.parse(contents, pinned))
+  }
+
+  pinned
 }
 
 // Samples are read a line at a time, since they may be long logs.
@@ -139,18 +148,14 @@ fn run(options: Options) {
       and checked_outputs == outputs
       and checked.has(options.font)
       and (every sample in options.samples { checked.has(sample) })
-      and (options.required is none or options.required is some(file) and checked.has(file))
+      and every list in options.required { checked.has(list) }
   }
 
   choices = replacements(options.replacement)
   drawings = load(options.font, contents => font.parse(contents))
   request = Request {
     slot_count: options.slots,
-    required: if options.required is some(file) {
-      load(file, contents => required.parse(contents))
-    } else {
-      Map()
-    },
+    required: load_required(options.required),
     usage: count_samples(options.samples),
     replacements: choices,
   }
@@ -169,8 +174,7 @@ fn run(options: Options) {
     Output { name: "report.txt", contents: made.report_file.into_bytes() },
   ]
 
-  var inputs = [options.font] + options.samples
-  if options.required is some(file) { inputs.push(file) }
+  inputs = [options.font] + options.samples + options.required
   {
     refuse_overwriting(inputs, options.out.path(), outputs)
     save(options.out.path(), outputs)

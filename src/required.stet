@@ -35,8 +35,9 @@ fn read_chars(word: Str, line: Int) -> List<Char> {
 }
 
 // Each line has a slot, and then the characters that go in it and in the slots after it.
-pub fn parse(file: [u8]) -> Required {
-  var required = Map<Char, Size>()
+// The result also has the characters of the `earlier` lists.
+pub fn parse(file: [u8], earlier: Required = Map()) -> Required {
+  var required = earlier
   source.each_statement(file, (line, words) => {
     first_slot = read_slot(words[0], line)
     if words.size == 1 {
@@ -45,8 +46,8 @@ pub fn parse(file: [u8]) -> Required {
 
     for at, char in words[1..].flat_map(word => read_chars(word, line)) {
       slot = Size.of(first_slot + at) else fail Mistake { line, message: "the slot is too large" }
-      if required.get(char) is some(earlier) and earlier != slot {
-        fail Mistake { line, message: "{source.label(char)} already has slot {earlier}" }
+      if required.get(char) is some(given) and given != slot {
+        fail Mistake { line, message: "{source.label(char)} already has slot {given}" }
       }
 
       required[char] = slot
