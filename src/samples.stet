@@ -47,3 +47,6 @@ expect counted("aé a\t\r\u{7f}\u{85}") == "a2é1 1"
 expect counted("\u{1b}[1;32mok\u{1b}[0m[") == "o1k1[1"
 expect counted("\u{1b}(Ba\u{1b}cb\u{1b}]0;title\u{7}c\u{1b}]0;x\u{1b}\\d") == "a1b1c1d1"
 expect counted("\u{1b}[1éa") == "é1a1"
+expect counted("\u{1b}c\u{1b}]Ré") == "é1"  // This is how `reset` starts on the Linux console.
+expect counted("\u{1b}]P0282828aé") == "a1é1"  // This sets one of that console's colors.
+expect counted("\u{1b}Pq#1~~@@\u{1b}\\é") == "é1"  // This is a sixel picture.
