@@ -30,6 +30,8 @@
   gap under its accent. An i or a j loses its dot. A caron is always on top, even in ď and ť.
 - Samples are counted a code point at a time, as a kernel would look them up, with no normalizing.
   Control characters and terminal escape sequences aren't counted. Bytes that aren't UTF-8 are refused.
+- An escape sequence starts with ESC, and ends with its line at the latest. It may be any of ECMA-48's,
+  or one that sets the Linux console's palette. Text after ESC ( 0 still counts as letters, not lines.
 - Characters with the same picture pool their uses. The uses of a character that the font lacks count
   for its best lookalike.
 - After the required slots, the lowest empty ones go to the lines that are kept back, the

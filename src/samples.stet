@@ -6,20 +6,34 @@ import ./source
 pub type Usage = Map<Char, Int>
 
 // How much of a terminal escape sequence has been read.
-type State = text | after_escape | escape | control_sequence | string
+type State =
+  | text
+  | after_escape
+  | escape
+  | control_sequence
+  | command             // after ESC ]
+  | string              // a title, a picture or other data, up to its terminator
+  | color(digits: Int)  // after ESC ] P, with this many hex digits to come
 
 // Returns none if the character isn't part of an escape sequence, or else the state after it.
+// The Linux console's ESC ] R and ESC ] P have no terminator, unlike other commands.
 table skip_escape(state: State, char: Char) -> State? {
-  _                        | '\u{1b}'  => :after_escape
-  :after_escape            | '['       => :control_sequence
-  :after_escape            | ']'       => :string
-  :after_escape or :escape | ' '..='/' => :escape
-  :after_escape or :escape | '0'..='~' => :text
-  :control_sequence        | ' '..='?' => :control_sequence
-  :control_sequence        | '@'..='~' => :text
-  :string                  | '\u{7}'   => :text
-  :string                  | _         => :string
-  _                        | _         => none
+  _                        | '\u{1b}'                 => :after_escape
+  _                        | '\u{18}' or '\u{1a}'     => :text  // These cancel any sequence.
+  :after_escape            | '['                      => :control_sequence
+  :after_escape            | ']'                      => :command
+  :after_escape            | 'P' or 'X' or '^' or '_' => :string
+  :after_escape or :escape | ' '..='/'                => :escape
+  :after_escape or :escape | '0'..='~'                => :text
+  :control_sequence        | ' '..='?'                => :control_sequence
+  :control_sequence        | '@'..='~'                => :text
+  :command                 | 'R'                      => :text
+  :command                 | 'P'                      => :color(7)
+  :color(1)                | _                        => :text
+  :color(digits)           | _                        => :color(digits - 1)
+  :command or :string      | '\u{7}' or '\u{9c}'      => :text
+  :command or :string      | _                        => :string
+  _                        | _                        => none
 }
 
 // Control characters and escape sequences aren't counted, since a console obeys them and doesn't
