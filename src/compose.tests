@@ -31,6 +31,14 @@ test "each accent goes in its place" {
   expect shown('ģ', 4, extra: "chars '\n#") == grid("..#.. ..... .###. ...#.")
 }
 
+test "Greek letters take breathings, the perispomeni and the iota subscript" {
+  greek = "chars α U+0313 U+0314 ~ U+0345\n### # ## ### #"
+  expect shown('ἀ', 3, extra: greek) == grid("..#.. ..... .###.")
+  expect shown('ἁ', 3, extra: greek) == grid(".##.. ..... .###.")
+  expect shown('ᾶ', 3, extra: greek) == grid(".###. ..... .###.")
+  expect shown('ᾳ', 1, 2, extra: greek) == grid(".###. ..... ..#..")
+}
+
 test "an accent can be wider than its letter, and accents stack" {
   expect shown('ō', 4) == grid("##### ..... .###. .###.")
   expect shown('ṓ', 7) == grid("...#. ..#.. ..... ##### ..... .###. .###.")
