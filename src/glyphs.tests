@@ -1,3 +1,4 @@
+import unicode
 import ./font
 import ./helpers { grid }
 
@@ -23,4 +24,25 @@ test "only the letters that the font lacks are composed" {
 
 test "a glyph knows how many pixels it lost" {
   expect collected("chars m\n#####")['m'].clipped_count() == 2
+}
+
+test "every Latin, Greek or Cyrillic letter that Unicode splits is composed from its parts" {
+  dot = Drawing { picture: grid("#"), descent: 0 }
+  var accented = List<Char>(), parts = Map<Char, Drawing>()
+  for code in u32(0)..=0x10ffff {
+    char = Char.of(code) else continue
+    if unicode.script(char) is not :latin | :greek | :cyrillic { continue }
+    split = unicode.nfd("{char}").char_list()
+    if not unicode.is_letter(char) or split.size == 1 { continue }
+    accented.push(char)
+    for part in split { parts[part] = dot }
+  }
+
+  parts['\u{312}'] = dot  // ģ has this turned comma in place of its cedilla.
+  glyphs = collect(parts, Cell { width: 3, height: 9, ascent: 7 })
+  expect accented.size > 700
+  expect accented.filter(char => not glyphs.has(char)) == []
+  for char in accented {
+    expect glyphs[char].picture.ink_count() == unicode.nfd("{char}").char_count()
+  }
 }
