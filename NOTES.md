@@ -27,7 +27,8 @@
 - Latin, Greek and Cyrillic letters are composed, if Unicode splits them into a letter and accents
   (so not ø or ł). An accent is the font's combining mark, or else a spacing one such as `^`.
 - In a low cell, a composed letter loses repeated rows, up to a quarter of its height, and then the
-  gap under its accent. An i or a j loses its dot. A caron is always on top, even in ď and ť.
+  gap under its accent. An i or a j loses its dot.
+- Accents are stacked, and only a horn goes beside its letter. So ď, ť, Ά and ἄ have theirs on top.
 - Samples are counted a code point at a time, as a kernel would look them up, with no normalizing.
   Control characters and terminal escape sequences aren't counted. Bytes that aren't UTF-8 are refused.
 - An escape sequence starts with ESC, and ends with its line at the latest. It may be any of ECMA-48's,

@@ -11,7 +11,7 @@ awards the slots by how often your samples print each picture. The rest get the 
 This prints a summary, and tmp/font/report.txt has the details:
 
     Slots: 128 of 128 filled
-    Characters: 140 shown (12 composed, 1 clipped), 460 substituted
+    Characters: 141 shown (13 composed, 1 clipped), 461 substituted
     Samples: 307 printed, 8 substituted
 
 The first operand is the font, and the others are samples of what the console will print, in UTF-8.

@@ -70,7 +70,7 @@ pub type Glyphs = Map<Char, Glyph>
 
 // All the accented letters of Latin, Greek and Cyrillic are in this range.
 const first_accented: u32 = 0xc0
-const last_accented: u32 = 0x1fff
+const last_accented: u32 = 0x212b  // the angstrom sign
 
 // Whether each of the font's drawings has its glyph, and any other glyph was composed.
 pub spec fn are_glyphs_of(glyphs: Glyphs, font: Font, cell: Cell) -> Bool {

@@ -7,7 +7,7 @@ examples=$(dirname "$0")/../examples
   --cell 6x12 --descent 2 --slots 128 -o font > summary
 diff - summary <<'END'
 Slots: 128 of 128 filled
-Characters: 140 shown (12 composed, 1 clipped), 460 substituted
+Characters: 141 shown (13 composed, 1 clipped), 461 substituted
 Samples: 307 printed, 8 substituted
 END
 
