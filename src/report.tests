@@ -65,6 +65,19 @@ test "the report tells of every kind of change" {
   expect write(packed, glyphs, usage, cell) == expected
 }
 
+// The report for a table with room for everything.
+fn report_on(glyphs: Glyphs, cell: Cell) -> Text {
+  request = Request { slot_count: 16, required: Map(), usage: Map(), replacements: ['?'] }
+  write(packing.pack(glyphs, request), glyphs, Map(), cell)
+}
+
+test "a letter that lost a row to its accent is reported" {
+  cell = Cell { width: 3, height: 6, ascent: 6 }
+  drawings = font.parse("chars O\n###\n#.#\n#.#\n#.#\n###\nchars ? U+0308\n# #.#")
+  expect report_on(glyph_set.collect(drawings, cell), cell)
+    .contains("\nU+00D6 Ö = U+004F O + U+0308, shortened by 1 row\n")
+}
+
 test "an empty section says so" {
   var text = ""
   add_section(edit text, "Composed", [])
