@@ -1,5 +1,6 @@
-import ./font
+import ./font { Drawing }
 import ./glyphs as glyph_set
+import ./helpers { Sketch, Small }
 import ./packing { Request }
 import ./samples
 
@@ -76,6 +77,39 @@ test "a letter that lost a row to its accent is reported" {
   drawings = font.parse("chars O\n###\n#.#\n#.#\n#.#\n###\nchars ? U+0308\n# #.#")
   expect report_on(glyph_set.collect(drawings, cell), cell)
     .contains("\nU+00D6 Ö = U+004F O + U+0308, shortened by 1 row\n")
+}
+
+// The proofs cover what's cut from a composed drawing. This covers what's cut to make it.
+test "a composed letter has all the ink of its parts, or the report says how many rows it lost" (
+  sketch: Sketch,
+  stretch: Small,
+  accent: Sketch,
+  ascent: Small,
+) {
+  // Stretching repeats rows, as the stems of a real letter do.
+  rough = sketch.picture()
+  letter =
+    Picture.traced(rough.width, rough.height * stretch, (x, y) => { rough.has_ink(x, y / stretch) })
+
+  letter_ink = letter.ink_bounds() else return
+  accent_ink = accent.picture().ink_bounds() else return
+  drawings = Map.of_pairs([
+    ('?', Drawing { picture: letter, descent: 0 }),
+    ('e', Drawing { picture: letter, descent: 0 }),
+    ('\u{301}', Drawing { picture: accent.picture(), descent: 0 }),
+  ])
+
+  cell = Cell { width: 8, height: 4 * ascent, ascent: 4 * ascent }
+  glyphs = glyph_set.collect(drawings, cell)
+  composed = glyphs['é'].drawing
+  gap = if composed.row_has_ink(accent_ink.rows.size()) { 0 } else { 1 }
+  lost = accent_ink.rows.size() + gap + letter_ink.rows.size() - composed.height
+  if lost == 0 {
+    expect composed.ink_count() == letter.ink_count() + accent.picture().ink_count()
+  }
+
+  loss = if lost == 0 { "" } else { ", shortened by {lost.with_noun("row", "rows")}" }
+  expect report_on(glyphs, cell).contains("\nU+00E9 é = U+0065 e + U+0301{loss}\n")
 }
 
 test "an empty section says so" {
