@@ -62,8 +62,8 @@ require your horizontal lines to be there.
 - **lookup.bin** is 32-bit little-endian words: a count, the replacement's slot, and then that many
   pairs of a code point and its slot, sorted. Show the replacement for any other code point.
 - **font.h** has both tables in C. `font_glyphs[font_slot(code)]` is the bitmap for a code point.
-- **report.txt** lists what was substituted, clipped, nudged, resized, composed and shared, and draws
-  the table.
+- **report.txt** lists what was substituted, clipped, nudged, resized, composed, shortened and
+  shared, and draws the table.
 
 No file is replaced until all four are written. A crash or a disk fault while they're being put in
 place can still leave some old and some new, so run it again.

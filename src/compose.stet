@@ -5,8 +5,11 @@ import ./cell { Cell, centering }
 import ./font { Drawing, Font }
 import ./picture { Picture, Span }
 
-// `parts` are the characters that it was made from, with the letter first.
-pub data Composed { drawing: Drawing, parts: List<Char> }
+pub data Composed {
+  drawing: Drawing,
+  parts: List<Char>,  // the characters that it was made from, with the letter first
+  lost_rows: Int,     // how many rows were taken out of the letter, to make room
+}
 
 // An accent's picture, with no blank margin.
 data Mark { source: Char, picture: Picture, accent: Accent }
@@ -27,10 +30,10 @@ pub fn compose(char: Char, font: Font, cell: Cell) -> Composed? {
   }
 
   if base.picture.ink_count() == 0 { return none }
-  Composed {
-    drawing: if marks.is_empty() { base } else { best_layout(trimmed(base), marks, cell) },
-    parts: [letter] + marks.map(mark => mark.source),
-  }
+  parts = [letter] + marks.map(mark => mark.source)
+  if marks.is_empty() { return Composed { drawing: base, parts, lost_rows: 0 } }
+  Layout { drawing, lost_rows } = best_layout(trimmed(base), marks, cell)
+  Composed { drawing, parts, lost_rows }
 }
 
 // Splits a character into a letter and its combining marks. The letter keeps any marks that the
@@ -100,17 +103,24 @@ fn shortened(letter: Drawing) -> Drawing? {
   Drawing { picture, descent: letter.descent }
 }
 
+data Layout { drawing: Drawing, lost_rows: Int }
+
 // Chooses the layout that overhangs the cell least. It would rather shorten the letter than let an
-// accent touch it, but only by a quarter, so that a capital doesn't come to look like a small
+// accent touch it, but only by a quarter, so that a capital seldom comes to look like a small
 // letter.
-fn best_layout(letter: Drawing, marks: [Mark], cell: Cell) -> Drawing {
+fn best_layout(letter: Drawing, marks: [Mark], cell: Cell) -> Layout {
   var heights: List<Drawing> = [letter]
   for _ in 0..letter.ascent() / 4 {
     heights.push(shortened(heights[heights.size - 1]) else break)
   }
 
-  layouts = [1, 0].flat_map(gap => heights.map(base => stacked(base, marks, gap)))
-  layouts.min_by(layout => overhang(layout, cell)) else panic("there's a layout for each gap")
+  layouts = [1, 0].flat_map(gap => heights.map(base => Layout {
+    drawing: stacked(base, marks, gap),
+    lost_rows: letter.picture.height - base.picture.height,
+  }))
+
+  layouts.min_by(layout => overhang(layout.drawing, cell))
+    else panic("there's a layout for each gap")
 }
 
 fn overhang(drawing: Drawing, cell: Cell) -> Int {

@@ -13,22 +13,37 @@ pub type Glyph {
   pub readonly picture: Picture,   // the size of the cell
   pub readonly drawing: Picture,   // as it was before it was fitted
   pub readonly parts: List<Char>,  // what it was composed from, or empty if the font draws it
+  pub readonly lost_rows: Int,     // how much its letter was shortened, if it was composed
   pub readonly fit: Fit,
   pub readonly joins: Edges,  // the edges that anything shown for this character has to touch
 }
   claim @picture.edges().includes(@joins)
 
-fn Glyph.new(char: Char, drawing: Drawing, take parts: List<Char>, cell: Cell) -> Glyph {
+fn Glyph.new(
+  char: Char,
+  drawing: Drawing,
+  take parts: List<Char>,
+  lost_rows: Int,
+  cell: Cell,
+) -> Glyph {
   claim is_fitted(result, char, drawing, cell) and result.parts == parts
+  claim result.lost_rows == lost_rows
 
   grid = drawing.picture
   if lines.kind_of(char) is some(kind) {
     picture = lines.resize(kind, grid, cell)
-    return Glyph { picture, drawing: grid, parts, fit: :resized(kind), joins: grid.edges() }
+    return Glyph {
+      picture,
+      drawing: grid,
+      parts,
+      lost_rows,
+      fit: :resized(kind),
+      joins: grid.edges(),
+    }
   }
 
   align.Aligned { picture, nudge, clipped } = align.align(drawing, cell)
-  Glyph { picture, drawing: grid, parts, fit: :aligned(nudge, clipped), joins: Edges {} }
+  Glyph { picture, drawing: grid, parts, lost_rows, fit: :aligned(nudge, clipped), joins: Edges {} }
 }
 
 pub fn Glyph.line_kind(self) -> lines.Kind? {
@@ -64,6 +79,7 @@ pub spec fn is_composed(glyph: Glyph, char: Char, font: Font, cell: Cell) -> Boo
   compose.compose(char, font, cell) is some(composed)
     and is_fitted(glyph, char, composed.drawing, cell)
     and glyph.parts == composed.parts
+    and glyph.lost_rows == composed.lost_rows
 }
 
 pub type Glyphs = Map<Char, Glyph>
@@ -94,7 +110,7 @@ pub fn collect(font: Font, cell: Cell) -> Glyphs {
     char = Char.of(code) else panic("the range has no surrogates")
     if font.has(char) { continue }
     if compose.compose(char, font, cell) is some(composed) {
-      glyphs[char] = Glyph(char, composed.drawing, composed.parts, cell)
+      glyphs[char] = Glyph(char, composed.drawing, composed.parts, composed.lost_rows, cell)
     }
   }
 
@@ -107,7 +123,7 @@ pub fn collect(font: Font, cell: Cell) -> Glyphs {
           and glyphs[done].parts.is_empty()
     }
 
-    glyphs[char] = Glyph(char, drawing, [], cell)
+    glyphs[char] = Glyph(char, drawing, [], 0, cell)
   }
 
   glyphs

@@ -296,7 +296,9 @@ fn resizing(char: Char, glyph: Glyph, cell: Cell) -> Text? {
 
 fn composition(char: Char, glyph: Glyph) -> Text? {
   if glyph.parts.is_empty() { return none }
-  "{label(char)} = {glyph.parts.map(part => label(part)).join(" + ")}"
+  sum = "{label(char)} = {glyph.parts.map(part => label(part)).join(" + ")}"
+  if glyph.lost_rows == 0 { return sum }
+  "{sum}, shortened by {glyph.lost_rows.with_noun("row", "rows")}"
 }
 
 fn sharing(packing: Packing) -> List<Text> {
