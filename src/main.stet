@@ -127,6 +127,17 @@ fn run(options: Options) {
         or options.descent is some(rows) and cell.height - cell.ascent == rows)
   }
 
+  // The lists and the samples that were named are read, and `convert` gets what was found in them.
+  claim before conversion.convert(_, _, request) {
+    last load_required(lists) returned pinned
+      and lists == options.required
+      and request.required == pinned
+  }
+
+  claim before conversion.convert(_, _, request) {
+    last count_samples(files) returned usage and files == options.samples and request.usage == usage
+  }
+
   // What's saved is what `convert` made, so its claims are about the files.
   claim before save(_, outputs) {
     last conversion.convert returned made
