@@ -6,6 +6,14 @@
   even if no sample prints it, and a table with no room for that is refused.
 - **Do "their pixels match" before or after alignment?** After. Two characters that differ only in
   pixels that were clipped share a slot, and the report shows the clipping.
+- **May a composed letter be shortened until it looks like another?** It may. With capitals of five
+  rows in a 4x6 cell, Ö gets the pixels of ö, and with one row less, İ gets those of I. The report lists
+  them as shortened and as sharing a slot. The alternative is to clip the accent, or not to compose.
+- **Should the replacement stand in for lines, when there's no other room?** It doesn't, even if it
+  touches every edge, as `--replacement █` does. A table with one slot for the two of them is refused.
+- **Must the four files change together, even if the run is killed?** It's taken that they needn't. A
+  kill can leave a new glyphs.bin beside an old lookup.bin, with nothing to show it, until the next run.
+  Ruling that out means replacing the whole folder, which could then hold nothing else.
 - **The brief names no file formats.** README.md gives the ones that were chosen.
 
 ## Rules that must always hold
@@ -40,9 +48,9 @@
   ones, then clipped or unprintable ones, each in order of code point.
 - A character with no slot shows the first of these that has one: a lookalike (ế as ê and then e, ╔ as
   ┌), the other case, for a line the closest line that touches its edges, and last the replacement.
-- Only a line-drawing character saves a slot from being kept back for lines. A replacement that
-  touches the same edges doesn't, so a table with one slot for the two of them is refused.
+- No slot is kept back for a line if a required line touches its edges.
 - The replacement always has a slot. `?` serves if U+FFFD isn't in the font or has no room.
 - A required character that can't be drawn or composed is refused. Two may have one slot only if
   their pixels match, and one character can't have two slots.
+- Several `--require` lists count as one. If any other option is repeated, the last one counts.
 - A cell's side is at most 65,535. That and the most slots are what 16 bits can hold.

@@ -65,7 +65,7 @@ require your horizontal lines to be there.
 - **report.txt** lists what was substituted, clipped, nudged, resized, composed, shortened and
   shared, and draws the table.
 
-No file is replaced until all four are written. A crash or a disk fault while they're being put in
+No file is replaced until all four are written. A kill, a crash or a disk fault while they're being put in
 place can still leave some old and some new, so run it again.
 
 ## How far it's checked
@@ -81,19 +81,20 @@ run that isn't refused. The claims are on `convert`, in src/conversion.stet.
   report marks each pixel that was clipped.
 - A line-drawing character's own picture is its grid, extended, scaled or repeated. Whatever is shown
   for it touches every edge that its grid touched.
-- No glyph goes without a slot while one is empty, or holds a picture that's printed less and isn't
-  kept back. What's kept back is the required characters, the replacement, and lines for which no line
-  that was kept before them can stand in.
+- No slot is left empty while a glyph goes without one. No picture has a slot while one that's printed
+  more goes without, unless it's required, is the replacement, or is a line that was kept back.
 
-**Proved** in src/main.stet: the options' cell, descent and slots are the ones used, and what's handed
-over to be saved is what `convert` made. Nothing is saved by a run that's refused, or before every
-input has passed the check against overwriting.
+**Proved** in src/main.stet: the options' cell, descent, slots, required lists and samples are the ones
+used, and what's handed over to be saved is what `convert` made. Nothing is saved by a run that's
+refused, or before every input has passed the check against overwriting.
 
 **Only tested,** which is where those proofs stop:
-- Reading the font, the samples and the required list, and finding the baseline without `--descent`.
-- Composing. The proofs take a composed letter's drawing as given, even if it was shortened.
+- Reading the command line, the font, the samples and the required lists. Finding the baseline without
+  `--descent`, and choosing the replacement.
+- Composing, and reporting the rows that a composed letter lost. The proofs take its drawing as given.
 - Choosing a stand-in, and the lookalike that a lacking character's uses count for. How far a nudge
-  goes. Which lines are kept back, and which slot each picture gets.
+  goes. Whether a line is extended, scaled or repeated. Which slot each picture gets.
+- Which lines are kept back, and that none is when a required line can stand in for it.
 - That a run isn't refused when there's room for all that's kept back.
 - All of font.h. test/example.sh compiles it, and compares it with the two binary files.
 - The wording of the report's lines, its counts and its other sections, and that it lists no
