@@ -9,6 +9,14 @@ pub fn Drawing.ascent(self) -> Int { @picture.height - @descent }
 
 pub type Font = Map<Char, Drawing>
 
+pub fn add(edit font: Font, char: Char, take drawing: Drawing, line: Int) {
+  if font.has(char) {
+    fail Mistake { line, message: "{source.label(char)} is drawn twice" }
+  }
+
+  font[char] = drawing
+}
+
 // The characters of one `chars` line, each with the rows that have been read for it.
 type Strip { line: Int, descent: Int, chars: List<Char>, grids: List<List<Text>> }
 
@@ -44,11 +52,7 @@ fn Strip.add_to(self, edit font: Font) {
       fail Mistake { line: @line, message: "no grid follows `chars`" }
     }
 
-    if font.has(char) {
-      fail Mistake { line: @line, message: "{source.label(char)} is drawn twice" }
-    }
-
-    font[char] = Drawing { picture: Picture.of_rows(rows), descent: @descent }
+    add(edit font, char, Drawing { picture: Picture.of_rows(rows), descent: @descent }, @line)
   }
 }
 

@@ -1,7 +1,6 @@
-fn mistake_in(file: [u8]) -> Text {
-  _ = parse(file) catch e { return "{e.line}: {e.message}" }
-  "none"
-}
+import ./helpers { mistake_of }
+
+fn mistake_in(file: [u8]) -> Text { mistake_of(() => parse(file)) }
 
 test "grids stand side by side, and a descent lasts until the next one" {
   font = parse("// A font\nchars a U+0020\n  #.#  .\n  .#.  .\n\ndescent 1\nchars #\n#\nchars /\n.")

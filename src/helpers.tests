@@ -1,5 +1,12 @@
-// Short ways to write pictures in tests.
+// Short ways to write pictures and mistakes in tests.
+import ./font { Font }
 import ./picture { Picture }
+import ./source { Mistake }
+
+pub fn mistake_of(parse: fn() -> Font fails Mistake) -> Text {
+  _ = parse() catch e { return "{e.line}: {e.message}" }
+  "none"
+}
 
 // Reads rows with a space between them, as in "#. .#".
 pub fn grid(rows: Str) -> Picture { Picture.of_rows(rows.words().list()) }

@@ -5,7 +5,7 @@ import io
 import system
 import ./cell { Cell, CellSize }
 import ./conversion
-import ./font
+import ./formats
 import ./packing { Request }
 import ./report
 import ./required { Required }
@@ -19,7 +19,7 @@ claim never uses save except [run]
 
 // Fits a large bitmap font into a small table of equally sized glyphs.
 data Options {
-  font: cli.File,  // the font, drawn as text grids
+  font: cli.File,  // the font, as text grids or .hex
   samples: List<cli.File>,  // text that the console will print, in UTF-8
   out: cli.File,  // the folder for glyphs.bin, lookup.bin, font.h and report.txt
   cell: CellSize = CellSize { width: 8, height: 16 },  // the size of every glyph
@@ -163,7 +163,7 @@ fn run(options: Options) {
   }
 
   choices = replacements(options.replacement)
-  drawings = load(options.font, contents => font.parse(contents))
+  drawings = load(options.font, contents => formats.parse(contents))
   request = Request {
     slot_count: options.slots,
     required: load_required(options.required),

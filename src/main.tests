@@ -152,3 +152,33 @@ test "if the last file can't be written, the others aren't replaced" with scenar
 test "two runs into one folder don't mix their files" with scenarios {
   with_tool(() => check_concurrent(small, "{small} --require pins"))
 }
+
+// What a run that succeeds prints.
+fn summary_of(arguments: Str) -> Text {
+  result = run_command(arguments)
+  expect result.exit_code == 0 and result.stderr == ""
+  result.stdout
+}
+
+test "a font may be in Unifont's .hex" with scenarios {
+  with_tool(() => {
+    write_file(
+      "uni.hex",
+      [
+        "003F:000000003C4242020408080008080000",
+        "0041:0000000018242442427E424242420000",
+        "",
+        "0391:0000000018242442427e424242420000",
+        "4e00:0000000000000000000000000000FFFE00000000000000000000000000000000",
+        "D800:0000000018242442427E424242420000\r\n",
+      ].join("\r\n"),
+    )
+    write_file("log", "AΑ一z\n")
+    expect summary_of("uni.hex log -o out") == """
+      Slots: 3 of 256 filled
+      Characters: 4 shown (0 composed, 1 clipped), 1 substituted
+      Samples: 4 printed, 1 substituted
+
+      """
+  })
+}

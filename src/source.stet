@@ -4,14 +4,25 @@ import unicode
 // Something that's wrong in an input file.
 pub data Mistake { line: Int, message: Text }
 
+// Leaves out the byte-order mark, if there is one.
+pub fn without_mark(file: [u8]) -> [u8] { file.strip_prefix("\u{feff}") else file }
+
+// Calls `read_line` with the number and the trimmed bytes of each line that isn't blank.
+pub fn each_line<E>(file: [u8], read_line: fn(Int, [u8]) fails E) {
+  var number = 0
+  for bytes in without_mark(file).split('\n') {
+    number += 1
+    text = bytes.trim()
+    if not text.is_empty() { read_line(number, text) }
+  }
+}
+
 // Calls `read_line` with the number and the words of each line that isn't blank or a comment.
 pub fn each_statement<E>(file: [u8], read_line: fn(Int, [Str]) fails E) {
-  var number = 0
-  for bytes in (file.strip_prefix("\u{feff}") else file).split('\n') {
-    number += 1
+  each_line(file, (number, bytes) => {
     words = decode_line(bytes, number).words().list()
     if words.first() is some(first) and not first.starts_with("//") { read_line(number, words) }
-  }
+  })
 }
 
 pub fn decode_line(bytes: [u8], line: Int) -> Str {
@@ -28,6 +39,13 @@ pub fn parse_char(name: Str) -> Char? {
 pub fn read_char(name: Str, line: Int) -> Char {
   parse_char(name)
     else fail Mistake { line, message: "expected one character or U+XXXX, but found `{name}`" }
+}
+
+// Reads digits that have been checked, and returns none for a surrogate.
+pub fn read_code(digits: [u8], radix: Int, line: Int) -> Char? {
+  code = digits.parse_digits_max(radix, 0x10ffff)
+    else fail Mistake { line, message: "the code is above U+10FFFF" }
+  Char.of(u32(code))
 }
 
 pub fn code_point(char: Char) -> Text { "U+{Int(char).hex(4).upper_ascii()}" }
