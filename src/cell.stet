@@ -33,7 +33,7 @@ pub fn Cell.centered_on(font: Font, size: CellSize) -> Cell {
   has_ascii = font.any((char, _) => char is ' '..='~')
   extents = font.filter_map((char, drawing) => {
     if has_ascii and char is not ' '..='~' { return none }
-    (drawing.ascent(), drawing.descent)
+    (drawing.ascent() - drawing.margins.top, drawing.descent - drawing.margins.bottom)
   })
 
   ascent = extents.map(extent => extent.0).max() else 0
@@ -53,4 +53,10 @@ test "the baseline centers the ASCII grids, whatever else the font has" {
   expect Cell.centered_on(drawings, CellSize { width: 1, height: 3 }).ascent == 2
   expect Cell.centered_on(drawings, CellSize { width: 1, height: 7 }).ascent == 4
   expect Cell.centered_on(font.parse("chars é\n#"), CellSize { width: 1, height: 3 }).ascent == 2
+}
+
+test "ink that overhangs its grid doesn't move the baseline" {
+  var drawings = font.parse("descent 1\nchars a\n#\n#\n#\n#\n#")
+  drawings['a'].margins = each(font.Margins { top: 2 }, font.Margins { top: 3, bottom: 1 })
+  expect Cell.centered_on(drawings, CellSize { width: 1, height: 3 }).ascent == 2
 }

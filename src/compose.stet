@@ -75,7 +75,7 @@ fn trimmed(drawing: Drawing) -> Drawing {
 
 // Erases everything above the first blank row inside the letter.
 fn without_dot(letter: Drawing) -> Drawing {
-  Drawing { picture: grid, descent } = trimmed(letter)
+  Drawing { picture: grid, descent, margins: _ } = trimmed(letter)
   gap = List.filled_by(grid.height, y => grid.row_has_ink(y)).find(false) else return letter
   picture = Picture.traced(grid.width, grid.height, (x, y) => y > gap and grid.has_ink(x, y))
   Drawing { picture, descent }

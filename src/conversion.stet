@@ -87,7 +87,7 @@ pub fn convert(font: Font, cell: Cell, request: Request) -> Conversion {
   // Rule 4: whatever is printed for a line-drawing character touches the edges that its grid did.
   claim if succeeds {
     every char, drawing in font {
-      not lines.is_line(char) or result.prints_touching(char, drawing.picture.edges(), cell)
+      not lines.is_line(char) or result.prints_touching(char, drawing.grid().edges(), cell)
     }
   }
 
@@ -112,7 +112,7 @@ pub fn convert(font: Font, cell: Cell, request: Request) -> Conversion {
   }
 
   prove every char, drawing in font {
-    if lines.is_line(char) { made.prints_touching(char, drawing.picture.edges(), cell) }
+    if lines.is_line(char) { made.prints_touching(char, drawing.grid().edges(), cell) }
   } by {
     joins_are_touched(made, char, request.usage, cell)
   }

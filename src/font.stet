@@ -1,11 +1,35 @@
 // Reads a font that's drawn as text grids. README.md describes the format.
-import ./picture { Picture }
+import ./picture { Bounds, Picture, Span }
 import ./source { Mistake }
 
-// A character as its font draws it. The last `descent` rows are below the baseline.
-pub data Drawing { picture: Picture, descent: Int }
+// Room around a grid, for ink that overhangs it. The left and the right get the same, so that
+// centering the whole picture centers the grid.
+pub data Margins { sides: Size = 0, top: Size = 0, bottom: Size = 0 }
+
+// A character as its font draws it. The picture is its grid and the margins around that, and the
+// picture's last `descent` rows are below the baseline.
+pub data Drawing { picture: Picture, descent: Int, margins: Margins = Margins {} }
+  where 2 * margins.sides <= picture.width and margins.top + margins.bottom <= picture.height
 
 pub fn Drawing.ascent(self) -> Int { @picture.height - @descent }
+
+// Where the grid is in the picture.
+pub fn Drawing.box(self) -> Bounds {
+  Bounds {
+    columns: Span { start: @margins.sides, end: @picture.width - @margins.sides },
+    rows: Span { start: @margins.top, end: @picture.height - @margins.bottom },
+  }
+}
+
+pub fn Drawing.grid(self) -> Picture { @picture.crop(@box()) }
+
+// The picture with only the ink that's outside the grid.
+pub fn Drawing.overhang(self) -> Picture {
+  Bounds { columns, rows } = @box()
+  Picture.traced(@picture.width, @picture.height, (x, y) => {
+    @picture.has_ink(x, y) and not (columns.has(x) and rows.has(y))
+  })
+}
 
 pub type Font = Map<Char, Drawing>
 

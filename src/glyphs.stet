@@ -7,11 +7,12 @@ import ./lines
 import ./picture { Edges, Picture }
 
 // How a drawing was made to fit the cell.
-pub type Fit = aligned(nudge: Offset, clipped: Picture) | resized(lines.Kind)
+pub type Fit = aligned(nudge: Offset) | resized(lines.Kind)
 
 pub type Glyph {
   pub readonly picture: Picture,   // the size of the cell
-  pub readonly drawing: Picture,   // as it was before it was fitted
+  pub readonly drawing: Drawing,   // as it was before it was fitted
+  pub readonly clipped: Picture,   // the pixels of the drawing that were cut off
   pub readonly parts: List<Char>,  // what it was composed from, or empty if the font draws it
   pub readonly lost_rows: Int,     // how much its letter was shortened, if it was composed
   pub readonly fit: Fit,
@@ -29,12 +30,12 @@ fn Glyph.new(
   claim is_fitted(result, char, drawing, cell) and result.parts == parts
   claim result.lost_rows == lost_rows
 
-  grid = drawing.picture
   if lines.kind_of(char) is some(kind) {
-    picture = lines.resize(kind, grid, cell)
+    grid = drawing.grid()
     return Glyph {
-      picture,
-      drawing: grid,
+      picture: lines.resize(kind, grid, cell),
+      drawing,
+      clipped: drawing.overhang(),
       parts,
       lost_rows,
       fit: :resized(kind),
@@ -43,34 +44,30 @@ fn Glyph.new(
   }
 
   align.Aligned { picture, nudge, clipped } = align.align(drawing, cell)
-  Glyph { picture, drawing: grid, parts, lost_rows, fit: :aligned(nudge, clipped), joins: Edges {} }
+  Glyph { picture, drawing, clipped, parts, lost_rows, fit: :aligned(nudge), joins: Edges {} }
 }
 
 pub fn Glyph.line_kind(self) -> lines.Kind? {
   if @fit is :resized(kind) { kind } else { none }
 }
 
-pub fn Glyph.clipped_count(self) -> Int {
-  match @fit {
-    :aligned(_, clipped) => clipped.ink_count()
-    :resized(_) => 0
-  }
-}
+pub fn Glyph.clipped_count(self) -> Int { @clipped.ink_count() }
 
 // Whether the glyph is this drawing in the cell, with a true record of how it got there.
 pub spec fn is_fitted(glyph: Glyph, char: Char, drawing: Drawing, cell: Cell) -> Bool {
   opaque
   glyph.picture.width == cell.width
     and glyph.picture.height == cell.height
-    and glyph.drawing == drawing.picture
+    and glyph.drawing == drawing
     and match glyph.fit {
-      :aligned(nudge, clipped) => not lines.is_line(char)
+      :aligned(nudge) => not lines.is_line(char)
         and glyph.joins == Edges {}
-        and align.is_aligned(glyph.picture, nudge, clipped, drawing, cell)
+        and align.is_aligned(glyph.picture, nudge, glyph.clipped, drawing, cell)
       :resized(kind) => lines.is_line(char)
         and lines.kind_of(char) == kind
-        and glyph.joins == drawing.picture.edges()
-        and lines.is_resized(glyph.picture, kind, drawing.picture, cell)
+        and glyph.joins == drawing.grid().edges()
+        and lines.is_resized(glyph.picture, kind, drawing.grid(), cell)
+        and glyph.clipped == drawing.overhang()
     }
 }
 

@@ -1,5 +1,5 @@
 import unicode
-import ./font
+import ./font { Margins }
 import ./helpers { grid }
 
 fn collected(text: Str) -> Glyphs {
@@ -24,6 +24,27 @@ test "only the letters that the font lacks are composed" {
 
 test "a glyph knows how many pixels it lost" {
   expect collected("chars m\n#####")['m'].clipped_count() == 2
+}
+
+test "a letter keeps the ink that overhangs its grid, and a line loses it" {
+  drawing = Drawing {
+    picture: grid("##. .#. .#."),
+    descent: 1,
+    margins: Margins { sides: 1, bottom: 1 },
+  }
+
+  glyphs =
+    collect(Map.of_pairs([('j', drawing), ('│', drawing)]), Cell { width: 3, height: 4, ascent: 3 })
+  expect glyphs['j'].picture == grid("... ##. .#. .#.") and glyphs['j'].clipped_count() == 0
+  expect glyphs['│'].picture == grid("### ### ### ###")
+  expect glyphs['│'].clipped == grid("#.. ... .#.")
+}
+
+test "a line whose grid has no rows is all overhang" {
+  char = each('─', '█', '▒')
+  drawing = Drawing { picture: grid("##"), descent: 0, margins: Margins { top: 1 } }
+  glyph = collect(Map.of_pairs([(char, drawing)]), Cell { width: 3, height: 1, ascent: 1 })[char]
+  expect glyph.picture == grid("...") and glyph.clipped_count() == 2
 }
 
 test "every Latin, Greek or Cyrillic letter that Unicode splits is composed from its parts" {

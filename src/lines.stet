@@ -192,7 +192,7 @@ pub fn resize(kind: Kind, grid: Picture, cell: Cell) -> Picture {
   claim result.edges().includes(grid.edges())
   claim is_resized(result, kind, grid, cell)
 
-  if kind is :shade {
+  if kind is :shade and grid.height > 0 {
     tiled = Picture.traced(cell.width, cell.height, (x, y) => {
       grid.has_ink(x % grid.width, y % grid.height)
     })

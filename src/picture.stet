@@ -5,7 +5,7 @@ pub data Span { start: Int, end: Int }
 
 pub fn Span.size(self) -> Int { @end - @start }
 
-pub spec fn Span.has(self, at: Int) -> Bool { @start <= at < @end }
+pub fn Span.has(self, at: Int) -> Bool { @start <= at < @end }
 
 pub data Bounds { columns: Span, rows: Span }
 

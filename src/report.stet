@@ -61,9 +61,8 @@ pub spec fn tells_stand_in(
 // Whether the report names the character and marks each pixel that it lost, if it lost any.
 pub spec fn tells_clipping(report: [u8], char: Char, glyph: Glyph) -> Bool {
   opaque
-  :aligned(_, clipped) = glyph.fit else return true
-  clipped.is_blank() or any lines: List<Text> {
-    marks_clipped(lines, char, clipped) and has_line(report, lines.join("\n"))
+  glyph.clipped.is_blank() or any lines: List<Text> {
+    marks_clipped(lines, char, glyph.clipped) and has_line(report, lines.join("\n"))
   }
 }
 
@@ -251,16 +250,16 @@ spec fn marks_clipped(lines: [Text], char: Char, clipped: Picture) -> Bool {
 }
 
 fn clipping(char: Char, glyph: Glyph) -> Text? {
-  claim if glyph.fit is :aligned(_, clipped) and not clipped.is_blank() {
+  claim if not glyph.clipped.is_blank() {
     result is some(account) and any lines: List<Text> {
-      account == lines.join("\n") and marks_clipped(lines, char, clipped)
+      account == lines.join("\n") and marks_clipped(lines, char, glyph.clipped)
     }
   }
 
-  :aligned(_, clipped) = glyph.fit else return none
+  clipped = glyph.clipped
   if clipped.ink_count() == 0 { return none }
   lines = [clipping_heading(char, clipped)]
-    + List.filled_by(clipped.height, y => marked_row(glyph.drawing, clipped, y))
+    + List.filled_by(clipped.height, y => marked_row(glyph.drawing.picture, clipped, y))
   prove marks_clipped(lines, char, clipped)
   lines.join("\n")
 }
@@ -278,7 +277,7 @@ fn clippings(shown: [Char], glyphs: Glyphs) -> List<Text> {
 }
 
 fn nudging(char: Char, glyph: Glyph) -> Text? {
-  :aligned(Offset { right, down }, _) = glyph.fit else return none
+  :aligned(Offset { right, down }) = glyph.fit else return none
   moves = [(-right, "left"), (right, "right"), (-down, "up"), (down, "down")]
     .filter(move => move.0 > 0)
     .map(((distance, direction)) => "{distance} {direction}")
@@ -286,11 +285,9 @@ fn nudging(char: Char, glyph: Glyph) -> Text? {
 }
 
 fn resizing(char: Char, glyph: Glyph, cell: Cell) -> Text? {
-  grid = glyph.drawing
-  if glyph.line_kind() is none or (grid.width, grid.height) == (cell.width, cell.height) {
-    return none
-  }
-
+  if glyph.line_kind() is none { return none }
+  grid = glyph.drawing.grid()
+  if (grid.width, grid.height) == (cell.width, cell.height) { return none }
   "{label(char)} was {grid.width}x{grid.height}"
 }
 

@@ -1,6 +1,6 @@
-import ./font { Drawing }
+import ./font { Drawing, Margins }
 import ./glyphs as glyph_set
-import ./helpers { Sketch, Small }
+import ./helpers { Sketch, Small, grid }
 import ./packing { Request }
 import ./samples
 
@@ -101,7 +101,7 @@ test "a composed letter has all the ink of its parts, or the report says how man
 
   cell = Cell { width: 8, height: 4 * ascent, ascent: 4 * ascent }
   glyphs = glyph_set.collect(drawings, cell)
-  composed = glyphs['é'].drawing
+  composed = glyphs['é'].drawing.picture
   gap = if composed.row_has_ink(accent_ink.rows.size()) { 0 } else { 1 }
   lost = accent_ink.rows.size() + gap + letter_ink.rows.size() - composed.height
   if lost == 0 {
@@ -110,6 +110,22 @@ test "a composed letter has all the ink of its parts, or the report says how man
 
   loss = if lost == 0 { "" } else { ", shortened by {lost.with_noun("row", "rows")}" }
   expect report_on(glyphs, cell).contains("\nU+00E9 é = U+0065 e + U+0301{loss}\n")
+}
+
+test "a line's overhang is counted and marked as clipped, and its old size is its grid's" {
+  drawings = Map.of_pairs([
+    ('?', Drawing { picture: grid("#"), descent: 0 }),
+    (
+      '─',
+      Drawing { picture: grid("...# ####"), descent: 0, margins: Margins { sides: 1, top: 1 } },
+    ),
+  ])
+
+  cell = Cell { width: 3, height: 1, ascent: 1 }
+  text = report_on(glyph_set.collect(drawings, cell), cell)
+  expect text.contains("\nCharacters: 2 shown (0 composed, 1 clipped), 0 substituted\n")
+  expect text.contains("\nU+2500 ─ lost 3 pixels\n  ...x\n  x##x\n")
+  expect text.contains("\nU+2500 ─ was 2x1\n")
 }
 
 test "an empty section says so" {
