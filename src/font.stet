@@ -11,6 +11,31 @@ pub data Margins { sides: Size = 0, top: Size = 0, bottom: Size = 0 }
 pub data Drawing { picture: Picture, descent: Int, margins: Margins = Margins {} }
   where 2 * margins.sides <= picture.width and margins.top + margins.bottom <= picture.height
 
+// Makes a grid of this size and descent, and puts the bitmap's corner at (left, top) of it. The
+// margins are just enough for the ink that's outside the grid.
+pub fn Drawing.boxed(
+  bitmap: Picture,
+  left: Int,
+  top: Int,
+  width: Size,
+  height: Size,
+  descent: Int,
+) -> Drawing {
+  ink = bitmap.ink_bounds() else return Drawing { picture: Picture.blank(width, height), descent }
+  margins = Margins {
+    sides: max(0, max(-(left + ink.columns.start), left + ink.columns.end - width)),
+    top: max(0, -(top + ink.rows.start)),
+    bottom: max(0, top + ink.rows.end - height),
+  }
+
+  rows = margins.top + height + margins.bottom
+  picture = Picture.traced(width + 2 * margins.sides, rows, (x, y) => {
+    bitmap.has_ink(x - margins.sides - left, y - margins.top - top)
+  })
+
+  Drawing { picture, descent: descent + margins.bottom, margins }
+}
+
 pub fn Drawing.ascent(self) -> Int { @picture.height - @descent }
 
 // Where the grid is in the picture.

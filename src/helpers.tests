@@ -19,3 +19,13 @@ pub data Sketch { width: Small, height: Small, bits: u64 }
 pub fn Sketch.picture(self) -> Picture {
   Picture.traced(@width, @height, (x, y) => (@bits >> (y * @width + x)) & 1 == 1)
 }
+
+// A row in hex digits, padded to whole bytes.
+pub fn row_digits(picture: Picture, y: Int) -> Text {
+  var bytes = List.filled(picture.width.ceil_div(8), 0)
+  for x in 0..picture.width {
+    if picture.has_ink(x, y) { bytes[x / 8] += 128 >> (x % 8) }
+  }
+
+  bytes.map(byte => byte.hex(2)).join("")
+}

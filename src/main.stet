@@ -19,7 +19,7 @@ claim never uses save except [run]
 
 // Fits a large bitmap font into a small table of equally sized glyphs.
 data Options {
-  font: cli.File,  // the font, as text grids or .hex
+  font: cli.File,  // the font, as text grids, BDF or .hex
   samples: List<cli.File>,  // text that the console will print, in UTF-8
   out: cli.File,  // the folder for glyphs.bin, lookup.bin, font.h and report.txt
   cell: CellSize = CellSize { width: 8, height: 16 },  // the size of every glyph
