@@ -33,15 +33,52 @@ fn Statement.rectangle(self) -> Rectangle {
   Rectangle { width: lengths[0], height: lengths[1], left: lengths[2], bottom: lengths[3] }
 }
 
+// The text is empty if the font doesn't give it.
+data Name { line: Int = 0, text: Text = "" }
+
+fn Statement.name(self) -> Name {
+  Name { line: @line, text: @value.trim_chars("\"").trim().utf8_lossy() }
+}
+
 // What's said of the whole font.
-data Header { bounding_box: Rectangle? = none, ascent: Int? = none, descent: Int? = none }
+data Header {
+  bounding_box: Rectangle? = none,
+  ascent: Int? = none,
+  descent: Int? = none,
+  font_name: Name = Name {},
+  registry: Name = Name {},
+  encoding: Name = Name {},
+}
 
 fn Header.read_property(edit self, property: Statement) {
   match property.keyword {
     "FONT_ASCENT" => @ascent = property.lengths(1)[0]
     "FONT_DESCENT" => @descent = property.lengths(1)[0]
+    "CHARSET_REGISTRY" => @registry = property.name()
+    "CHARSET_ENCODING" => @encoding = property.name()
     else => {}
   }
+}
+
+// The set that the properties name, or else the one in the last two fields of an X11 font name.
+fn Header.charset(self) -> Name? {
+  var line = @registry.line, parts: List<Text> = [@registry.text, @encoding.text]
+  fields = @font_name.text.split('-').list()
+  if @registry.text.is_empty() and fields.size == 15 and fields[0].is_empty() {
+    line = @font_name.line
+    parts = [fields[13], fields[14]]
+  }
+
+  if parts[0].is_empty() { return none }
+  Name { line, text: parts.filter(part => not part.is_empty()).join("-") }
+}
+
+// In any other set, an ENCODING isn't a code point.
+fn Header.check_charset(self) {
+  Name { line, text } = @charset() else return
+  upper = text.upper_ascii()
+  if upper.cut('-').0 == "ISO10646" or upper == "ISO8859-1" { return }
+  fail Mistake { line, message: "the character set is {text}, not ISO10646 or ISO8859-1" }
 }
 
 type Encoding = missing | skipped | code(Char)
@@ -146,6 +183,7 @@ fn Reader.read(edit self, statement: Statement) {
     return
   }
 
+  if @section is :header and keyword is "STARTCHAR" | "ENDFONT" { @header.check_charset() }
   match (@section, keyword) {
     (:ended, _) => {}
     (:properties, "ENDPROPERTIES") => @section = :header
@@ -156,6 +194,7 @@ fn Reader.read(edit self, statement: Statement) {
       fail Mistake { line, message: "expected STARTCHAR or ENDFONT" }
     }
     (_, "STARTPROPERTIES") => @section = :properties
+    (_, "FONT") => @header.font_name = statement.name()
     (_, "FONTBOUNDINGBOX") => @header.bounding_box = statement.rectangle()
     else => @header.read_property(statement)
   }

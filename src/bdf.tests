@@ -96,6 +96,40 @@ test "comments, other properties and what follows the font are ignored, whatever
     == drawn("BBX 1 2 0 0;BITMAP;80;80")
 }
 
+fn with_charset(registry: Str, encoding: Str) -> Text {
+  properties = "CHARSET_REGISTRY \"{registry}\";CHARSET_ENCODING \"{encoding}\""
+  font_with("BBX 0 0 0 0", ";STARTPROPERTIES 2;{properties};ENDPROPERTIES")
+}
+
+test "a font may name Unicode, Latin-1 or no character set" {
+  (registry, encoding) = each(
+    ("ISO10646", "1"),
+    ("iso10646", ""),
+    ("ISO8859", "1"),
+    ("iso8859", "1"),
+    ("ISO8859-1", ""),
+    ("", ""),
+  )
+
+  expect mistake_in(with_charset(registry, encoding)) == "none"
+}
+
+test "any other character set is refused by name" {
+  (registry, encoding) =
+    each(("KOI8", "R"), ("ISO8859", "2"), ("iso8859", "15"), ("ISO106460", "1"))
+  expect mistake_in(with_charset(registry, encoding))
+    == "4: the character set is {registry}-{encoding}, not ISO10646 or ISO8859-1"
+}
+
+test "an X11 font name gives the character set, if the properties don't" {
+  name = ";FONT -misc-fixed-medium-r-normal--13-120-75-75-C-70"
+  expect mistake_in(font_with("BBX 0 0 0 0", "{name}-KOI8-R"))
+    == "3: the character set is KOI8-R, not ISO10646 or ISO8859-1"
+  header =
+    each("{name}-iso10646-1", "{name}--", "{name}-KOI8-R;CHARSET_REGISTRY ISO10646", ";FONT a-b")
+  expect mistake_in(font_with("BBX 0 0 0 0", header)) == "none"
+}
+
 test "a mistake in a character is reported with its line" {
   (body, mistake) = each(
     ("BBX 1 1 0 0;BITMAP;8G", "7: expected a row of hex digits, or ENDCHAR"),
