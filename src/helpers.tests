@@ -20,6 +20,35 @@ pub fn Sketch.picture(self) -> Picture {
   Picture.traced(@width, @height, (x, y) => (@bits >> (y * @width + x)) & 1 == 1)
 }
 
+// A BDF font whose boxes are 6 rows high, with a descent of 1. Each character is its ENCODING, its
+// DWIDTH, its BBX and its rows.
+pub fn bdf_font(bounding_box: Str, chars: [(Int, Int, Str, Str)]) -> Text {
+  var text = """
+    STARTFONT 2.1
+    COMMENT a test
+    FONT test
+    SIZE 6 75 75
+    FONTBOUNDINGBOX {bounding_box}
+    STARTPROPERTIES 4
+    FONT_ASCENT 5
+    FONT_DESCENT 1
+    CHARSET_REGISTRY "ISO10646"
+    CHARSET_ENCODING "1"
+    ENDPROPERTIES
+    CHARS {chars.size}
+
+    """
+  for (code, width, bbx, rows) in chars {
+    text.add(
+      "STARTCHAR c{code}\nENCODING {code}\nSWIDTH 500 0\nDWIDTH {width} 0\nBBX {bbx}\nBITMAP\n"
+    )
+    for row in rows.words() { text.add("{row}\n") }
+    text.add("ENDCHAR\n")
+  }
+
+  text + "ENDFONT\n"
+}
+
 // A row in hex digits, padded to whole bytes.
 pub fn row_digits(picture: Picture, y: Int) -> Text {
   var bytes = List.filled(picture.width.ceil_div(8), 0)

@@ -2,6 +2,7 @@
 import server/scenarios {
   CommandResult, check_concurrent, read_file, read_file_bytes, run_command, write_file,
 }
+import ./helpers { bdf_font }
 
 // Runs a test's commands on a machine that starts with these files.
 fn with_tool(scene: fn()) {
@@ -180,5 +181,62 @@ test "a font may be in Unifont's .hex" with scenarios {
       Samples: 4 printed, 1 substituted
 
       """
+  })
+}
+
+test "a font may be in BDF, whatever its name" with scenarios {
+  with_tool(() => {
+    write_file("small.txt", bdf_font("4 6 0 -1", [
+      (32, 4, "0 0 0 0", ""),
+      (63, 4, "3 5 0 0", "C0 20 40 00 40"),
+      (111, 4, "3 3 0 0", "ef bf ef"),
+      (186, 4, "3 3 0 2", "E0 A0 E0"),
+      (1086, 4, "4 6 0 -1", "00 00 E0 A0 E0 00"),
+      (-1, 4, "4 1 0 0", "F0"),
+    ]))
+    write_file("log", "oо ºx\n")
+    expect summary_of("small.txt log --cell 4x6 --slots 8 -o out") == """
+      Slots: 4 of 8 filled
+      Characters: 5 shown (0 composed, 0 clipped), 1 substituted
+      Samples: 5 printed, 1 substituted
+
+      """
+  })
+}
+
+test "ink outside a BDF box is nudged in or reported as clipped" with scenarios {
+  with_tool(() => {
+    write_file("over.bdf", bdf_font("6 6 -1 -1", [
+      (63, 4, "3 5 0 0", "C0 20 40 00 40"),
+      (87, 4, "5 3 0 0", "88 A8 50"),
+      (106, 4, "3 5 -1 -1", "20 00 20 20 C0"),
+      (9472, 4, "6 1 -1 2", "FC"),
+      (9473, 4, "4 1 0 2", "F0"),
+    ]))
+    write_file("log", "j─W━\n")
+    expect summary_of("over.bdf log --cell 4x6 --slots 8 -o out") == """
+      Slots: 4 of 8 filled
+      Characters: 5 shown (0 composed, 2 clipped), 0 substituted
+      Samples: 4 printed, 0 substituted
+
+      """
+    for line in [
+      "U+0057 W lost 2 pixels",
+      "U+2500 ─ lost 2 pixels",
+      "  x####x",
+      "U+006A j moved 1 right",
+    ] {
+      expect read_file("out/report.txt") is some(text) and text.lines().has(line)
+    }
+  })
+}
+
+test "a BDF font in another character set is refused" with scenarios {
+  with_tool(() => {
+    text =
+      bdf_font("4 6 0 -1", [(63, 4, "3 5 0 0", "C0 20 40 00 40"), (207, 4, "3 3 0 0", "E0 A0 E0")])
+    write_file("russian.bdf", text.replace("ISO10646", "KOI8").replace("\"1\"", "\"R\""))
+    expect run_command("russian.bdf --cell 4x6 -o out")
+      == failure(1, "russian.bdf:9: the character set is KOI8-R, not ISO10646 or ISO8859-1")
   })
 }
