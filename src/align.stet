@@ -119,6 +119,12 @@ fn nudge_into(cell: Cell, drawing: Drawing) -> Offset {
   }
 }
 
+// Whether `align` would keep all the ink.
+pub fn can_fit(drawing: Drawing, cell: Cell) -> Bool {
+  ink = drawing.picture.ink_bounds() else return true
+  ink.columns.size() <= cell.width and ink.rows.size() <= cell.height
+}
+
 pub fn align(drawing: Drawing, cell: Cell) -> Aligned {
   claim result.picture.width == cell.width and result.picture.height == cell.height
   claim is_aligned(result.picture, result.nudge, result.clipped, drawing, cell)

@@ -31,7 +31,9 @@ test "every pixel is kept or clipped, and none is clipped if the ink can fit" (
   height: Small,
 ) {
   picture = sketch.picture()
-  result = align(Drawing { picture, descent }, Cell { width, height, ascent: height - 1 })
+  cell = Cell { width, height, ascent: height - 1 }
+  result = align(Drawing { picture, descent }, cell)
+  expect can_fit(Drawing { picture, descent }, cell) == (result.clipped.ink_count() == 0)
   expect result.picture.ink_count() + result.clipped.ink_count() == picture.ink_count()
 
   ink = picture.ink_bounds() else return

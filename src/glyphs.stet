@@ -15,6 +15,7 @@ pub type Glyph {
   pub readonly clipped: Picture,   // the pixels of the drawing that were cut off
   pub readonly parts: List<Char>,  // what it was composed from, or empty if the font draws it
   pub readonly lost_rows: Int,     // how much its letter was shortened, if it was composed
+  pub readonly origin: Size,       // 0 for the main font, 1 for the first fill font, and so on
   pub readonly fit: Fit,
   pub readonly joins: Edges,  // the edges that anything shown for this character has to touch
 }
@@ -25,10 +26,11 @@ fn Glyph.new(
   drawing: Drawing,
   take parts: List<Char>,
   lost_rows: Int,
+  origin: Size,
   cell: Cell,
 ) -> Glyph {
   claim is_fitted(result, char, drawing, cell) and result.parts == parts
-  claim result.lost_rows == lost_rows
+  claim result.lost_rows == lost_rows and result.origin == origin
 
   if lines.kind_of(char) is some(kind) {
     grid = drawing.grid()
@@ -38,13 +40,23 @@ fn Glyph.new(
       clipped: drawing.overhang(),
       parts,
       lost_rows,
+      origin,
       fit: :resized(kind),
       joins: grid.edges(),
     }
   }
 
   align.Aligned { picture, nudge, clipped } = align.align(drawing, cell)
-  Glyph { picture, drawing, clipped, parts, lost_rows, fit: :aligned(nudge), joins: Edges {} }
+  Glyph {
+    picture,
+    drawing,
+    clipped,
+    parts,
+    lost_rows,
+    origin,
+    fit: :aligned(nudge),
+    joins: Edges {},
+  }
 }
 
 pub fn Glyph.line_kind(self) -> lines.Kind? {
@@ -94,7 +106,7 @@ pub spec fn are_glyphs_of(glyphs: Glyphs, font: Font, cell: Cell) -> Bool {
   }) and every char, glyph in glyphs { font.has(char) or is_composed(glyph, char, font, cell) }
 }
 
-pub fn collect(font: Font, cell: Cell) -> Glyphs {
+pub fn collect(font: Font, cell: Cell, origin: Size = 0) -> Glyphs {
   claim are_glyphs_of(result, font, cell)
   claim every _, glyph in result {
     glyph.picture.width == cell.width and glyph.picture.height == cell.height
@@ -107,7 +119,7 @@ pub fn collect(font: Font, cell: Cell) -> Glyphs {
     char = Char.of(code) else panic("the range has no surrogates")
     if font.has(char) { continue }
     if compose.compose(char, font, cell) is some(composed) {
-      glyphs[char] = Glyph(char, composed.drawing, composed.parts, composed.lost_rows, cell)
+      glyphs[char] = Glyph(char, composed.drawing, composed.parts, composed.lost_rows, origin, cell)
     }
   }
 
@@ -120,7 +132,7 @@ pub fn collect(font: Font, cell: Cell) -> Glyphs {
           and glyphs[done].parts.is_empty()
     }
 
-    glyphs[char] = Glyph(char, drawing, [], 0, cell)
+    glyphs[char] = Glyph(char, drawing, [], 0, origin, cell)
   }
 
   glyphs
