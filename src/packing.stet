@@ -291,12 +291,12 @@ fn reserve_lines(edit slots: Slots, glyphs: Glyphs, usage: Usage) -> ProofOnly<L
 
   ranks = glyphs.filter_map((char, glyph) => {
     is_stroke = (try glyph.line_kind()) is :stroke
-    (-glyph.joins.count(), not is_stroke, -(usage.get(char) else 0), char)
+    (-glyph.joins.count(), not is_stroke, -(usage.get(char) else 0), glyph.origin, char)
   })
 
   var offered = resident_lines(slots, glyphs).map(char => glyphs[char].picture.edges())
   spec var kept = List<Char>()
-  for (_, _, _, char) in ranks.sorted() {
+  for (_, _, _, _, char) in ranks.sorted() {
     invariant are_needed(kept, glyphs)
     invariant every line in kept { offered.has(glyphs[line].picture.edges()) }
     invariant every picture: Picture {
@@ -382,7 +382,7 @@ fn pooled_uses(glyphs: Glyphs, usage: Usage) -> Map<Picture, Int> {
   demand
 }
 
-// Orders the characters by how often their pictures are printed.
+// Orders the characters by how often their pictures are printed, and then by their fonts.
 fn by_demand(glyphs: Glyphs, usage: Usage) -> List<Char> {
   claim every char in result { glyphs.has(char) }
   claim every char, _ in glyphs { result.has(char) }
@@ -395,13 +395,13 @@ fn by_demand(glyphs: Glyphs, usage: Usage) -> List<Char> {
 
   demand = pooled_uses(glyphs, usage)
   ranks = glyphs.map((char, glyph) => {
-    (-(demand.get(glyph.picture) else 0), tie_break(char, glyph), char)
+    (-(demand.get(glyph.picture) else 0), glyph.origin, tie_break(char, glyph), char)
   })
 
-  ranks.sorted().map(rank => rank.2)
+  ranks.sorted().map(rank => rank.3)
 }
 
-// Between equals, a slot is better spent on a whole, printable character. A composed one comes
+// Within a font, a slot is better spent on a whole, printable character. A composed one comes
 // next, since it can fall back on its letter.
 fn tie_break(char: Char, glyph: Glyph) -> Int {
   if glyph.clipped_count() > 0 or not (char == ' ' or source.is_visible(char)) { return 2 }
@@ -434,13 +434,15 @@ fn entry_for(char: Char, slots: Slots, glyphs: Glyphs, lines: [Char], replacemen
   fail Refusal.no_room_for_line(char)
 }
 
-// Prefers a stroke for a stroke and a block for a block, then fewer edges, then closer pixels.
+// Prefers a stroke for a stroke and a block for a block, then fewer edges, then closer pixels, and
+// then the earlier font.
 fn most_like(glyph: Glyph, lines: [Char], glyphs: Glyphs) -> List<Char> {
   ranks = lines.map(char => {
     other = glyphs[char]
     is_unlike = (other.line_kind() == :stroke) != (glyph.line_kind() == :stroke)
-    (is_unlike, other.picture.edges().count(), other.picture.difference(glyph.picture), char)
+    difference = other.picture.difference(glyph.picture)
+    (is_unlike, other.picture.edges().count(), difference, other.origin, char)
   })
 
-  ranks.sorted().map(rank => rank.3)
+  ranks.sorted().map(rank => rank.4)
 }

@@ -1,4 +1,5 @@
 import ./cell { Cell }
+import ./filling { Fill }
 import ./font
 import ./glyphs as glyph_set
 import ./required as required_list
@@ -10,7 +11,13 @@ const letters = """
         #.. .#. .#.    ##. ..# #.# ##### .##
   """
 
-fn packed(slot_count: SlotCount, sample: Str, pins: Str = "", font_text: Str = letters) -> Packing {
+fn packed(
+  slot_count: SlotCount,
+  sample: Str,
+  pins: Str = "",
+  font_text: Str = letters,
+  fills: [Str] = [],
+) -> Packing {
   var usage = Map<Char, Int>()
   samples.count_line(edit usage, sample, 1)
   drawings = font.parse(font_text)
@@ -22,7 +29,8 @@ fn packed(slot_count: SlotCount, sample: Str, pins: Str = "", font_text: Str = l
     replacements: ['\u{fffd}', '?'],
   }
 
-  pack(glyph_set.collect(drawings, Cell { width: 3, height, ascent: height }), request)
+  fill_fonts = fills.map(text => Fill { name: "", font: font.parse(text) })
+  pack(filling.collect(drawings, fill_fonts, Cell { width: 3, height, ascent: height }), request)
 }
 
 // The characters that show their own pictures in each slot, with a space after each slot.
@@ -128,6 +136,41 @@ test "a line is kept back even if the replacement touches its edges" {
   framed = "chars ? ┼\n### .#.\n#.# ###\n### .#."
   expect packed(2, "", font_text: framed).layout() == "┼ ?"
   expect packed(1, "", font_text: framed) fails Refusal.no_replacement(_)
+}
+
+const main_font = "chars ? z U+0001 W\n#.. .#. ..# ####"
+const first_fill = "chars y U+0002\n##. #.#"
+const second_fill = "chars a Z\n.## .#."
+
+fn filled(slot_count: SlotCount, sample: Str, pins: Str = "") -> Packing {
+  packed(slot_count, sample, pins, main_font, [first_fill, second_fill])
+}
+
+test "ties and spare slots go to the main font, and then to each fill font in turn" {
+  expect filled(7, "").layout() == "? Zz \u{1} W y \u{2} a"
+  expect filled(4, "aWy").layout() == "? W y a"
+}
+
+test "filled characters compete by usage, share slots, are required and stand in" {
+  expect filled(2, "aaW").layout() == "? a"
+  expect filled(2, "zZW").layout() == "? Zz"
+  expect filled(3, "W", "0 a").layout() == "a ? W"
+  expect filled(2, "á").entries['á'].stand_in == 'a'
+}
+
+test "a fill font may have the replacement" {
+  expect packed(2, "", fills: ["chars U+FFFD\n###"]).replacement == '\u{fffd}'
+}
+
+test "between equal lines, the main font's is kept back, or stands in" {
+  heavy = "chars ? ╋\n... ##.\n... ###\n#.. .#."
+  light = "chars ┼ ╴\n.## ...\n### ##.\n.#. ..."
+  expect packed(2, "", font_text: heavy, fills: [light]).layout() == "╋ ?"
+  expect packed(3, "┼", "0 ╋", heavy, [light]).entries['╴'].stand_in == '╋'
+}
+
+test "a fill font's line keeps its edges too" {
+  expect packed(2, "AA", fills: ["chars ─\n###"]).layout() == "W─ ?"  // W is clipped to ###.
 }
 
 table Letter | char: Char | shape: Int {
