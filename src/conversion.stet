@@ -2,6 +2,7 @@
 // rules of NOTES.md, as a kernel and a user would find them in those files.
 import ./cell { Cell }
 import ./export
+import ./filling { Fill }
 import ./font { Font }
 import ./glyphs { Glyphs }
 import ./lines
@@ -61,9 +62,9 @@ spec fn Conversion.prints_touching(self, char: Char, edges: Edges, cell: Cell) -
   }
 }
 
-pub fn convert(font: Font, cell: Cell, request: Request) -> Conversion {
+pub fn convert(font: Font, fills: [Fill], cell: Cell, request: Request) -> Conversion {
   // A character's own picture is its drawing, fitted to the cell.
-  claim if succeeds { glyphs.are_glyphs_of(result.fitted, font, cell) }
+  claim if succeeds and fills.is_empty() { glyphs.are_glyphs_of(result.fitted, font, cell) }
 
   // Rule 1: a required character is in its slot, with its own picture.
   claim if succeeds {
@@ -99,12 +100,12 @@ pub fn convert(font: Font, cell: Cell, request: Request) -> Conversion {
       }
   }
 
-  fitted = glyphs.collect(font, cell)
+  fitted = filling.collect(font, fills, cell)
   packed = packing.pack(fitted, request)
   glyph_file = export.glyph_table(packed, cell)
   lookup_file = export.lookup_table(packed)
   header_file = export.c_header(packed, cell)
-  report_file = report.write(packed, fitted, request.usage, cell)
+  report_file = report.write(packed, fitted, request.usage, cell, fills)
   made = Conversion { fitted, packed, glyph_file, lookup_file, header_file, report_file }
 
   prove every char: Char { made.accounts_for(char, request.usage, cell) } by {

@@ -5,6 +5,7 @@ import io
 import system
 import ./cell { Cell, CellSize }
 import ./conversion
+import ./filling { Fill }
 import ./formats
 import ./packing { Request }
 import ./report
@@ -21,6 +22,7 @@ claim never uses save except [run]
 data Options {
   font: cli.File,  // the font, as text grids, BDF or .hex
   samples: List<cli.File>,  // text that the console will print, in UTF-8
+  fills: List<cli.File>,  // a font for the characters that those before it lack
   out: cli.File,  // the folder for glyphs.bin, lookup.bin, font.h and report.txt
   cell: CellSize = CellSize { width: 8, height: 16 },  // the size of every glyph
   descent: u16?,  // rows below the baseline, if the font shouldn't just be centered
@@ -34,6 +36,7 @@ data Options {
 Options is cli.Cli {
   font as "FONT",
   samples as "SAMPLE",
+  fills as "--fill FONT",
   out as "-o --out FOLDER",
   cell as "--cell WxH",
   descent as "--descent ROWS",
@@ -51,6 +54,13 @@ fn mistake_in(file: cli.File, mistake: Mistake) -> Failure {
 fn load<T: Owned>(file: cli.File, parse: fn([u8]) -> T fails Mistake) -> T {
   contents = io.reader(file.path()).read_all() catch e { fail Failure.read_failed("{e}") }
   parse(contents) catch mistake { fail mistake_in(file, mistake) }
+}
+
+fn load_fills(files: [cli.File]) -> List<Fill> {
+  files.map(file => Fill {
+    name: file.text(),
+    font: load(file, contents => formats.parse(contents)),
+  })
 }
 
 fn load_required(files: [cli.File]) -> Required {
@@ -119,7 +129,7 @@ spec fn has_output(outputs: [Output], name: Str, contents: [u8]) -> Bool {
 }
 
 fn run(options: Options) {
-  claim before conversion.convert(_, cell, request) {
+  claim before conversion.convert(_, _, cell, request) {
     request.slot_count == options.slots
       and cell.width == options.cell.width
       and cell.height == options.cell.height
@@ -127,14 +137,18 @@ fn run(options: Options) {
         or options.descent is some(rows) and cell.height - cell.ascent == rows)
   }
 
-  // The lists and the samples that were named are read, and `convert` gets what was found in them.
-  claim before conversion.convert(_, _, request) {
+  // The fill fonts, lists and samples that were named are read, and `convert` gets what was found.
+  claim before conversion.convert(_, fills, _, _) {
+    last load_fills(files) returned loaded and files == options.fills and fills == loaded
+  }
+
+  claim before conversion.convert(_, _, _, request) {
     last load_required(lists) returned pinned
       and lists == options.required
       and request.required == pinned
   }
 
-  claim before conversion.convert(_, _, request) {
+  claim before conversion.convert(_, _, _, request) {
     last count_samples(files) returned usage and files == options.samples and request.usage == usage
   }
 
@@ -158,12 +172,14 @@ fn run(options: Options) {
       and checked_folder == folder
       and checked_outputs == outputs
       and checked.has(options.font)
+      and (every fill in options.fills { checked.has(fill) })
       and (every sample in options.samples { checked.has(sample) })
       and every list in options.required { checked.has(list) }
   }
 
   choices = replacements(options.replacement)
   drawings = load(options.font, contents => formats.parse(contents))
+  fills = load_fills(options.fills)
   request = Request {
     slot_count: options.slots,
     required: load_required(options.required),
@@ -173,11 +189,11 @@ fn run(options: Options) {
 
   var cell = Cell.centered_on(drawings, options.cell)
   if options.descent is some(rows) { cell.ascent = cell.height - rows }
-  made = conversion.convert(drawings, cell, request) catch refusal {
+  made = conversion.convert(drawings, fills, cell, request) catch refusal {
     fail Failure.refused(refusal.message())
   }
 
-  summary = report.summary(made.packed, made.fitted, request.usage)
+  summary = report.summary(made.packed, made.fitted, request.usage, fills)
   outputs = [
     Output { name: "glyphs.bin", contents: made.glyph_file },
     Output { name: "lookup.bin", contents: made.lookup_file },
@@ -185,7 +201,7 @@ fn run(options: Options) {
     Output { name: "report.txt", contents: made.report_file.into_bytes() },
   ]
 
-  inputs = [options.font] + options.samples + options.required
+  inputs = [options.font] + options.fills + options.samples + options.required
   {
     refuse_overwriting(inputs, options.out.path(), outputs)
     save(options.out.path(), outputs)

@@ -105,8 +105,9 @@ test "a run that's refused says why, and changes no file" with scenarios {
       == failure(1, "bad:1: expected a slot such as 65 or 0x41, but found `#`")
     expect run_command("font -o out --require pins --slots 2")
       == failure(1, "U+0061 a is required in slot 2, which is past the last")
-    expect run_command(each("x -o out", "font x -o out", "font -o out --require x"))
-      == failure(2, "\"x\": no such file or folder")
+    expect run_command(
+      each("x -o out", "font x -o out", "font -o out --require x", "font -o out --fill x")
+    ) == failure(2, "\"x\": no such file or folder")
     expect run_command("font -o out --replacement ab")
       == failure(2, "--replacement must be a character or U+XXXX")
     for option in ["--slots 0", "--slots 65537", "--cell 8", "--cell 0x8", "--descent 17"] {
@@ -121,6 +122,7 @@ test "an input is never overwritten" with scenarios {
   name = each("glyphs.bin", "lookup.bin", "font.h", "report.txt")
   (inputs, contents) = each(
     ("{name}", "chars ?\n#"),
+    ("font --fill {name} --fill font", "chars x\n#"),
     ("font {name}", "abc"),
     ("font log {name}", "abc"),
     ("font --require {name}", "2 a"),
@@ -238,5 +240,106 @@ test "a BDF font in another character set is refused" with scenarios {
     write_file("russian.bdf", text.replace("ISO10646", "KOI8").replace("\"1\"", "\"R\""))
     expect run_command("russian.bdf --cell 4x6 -o out")
       == failure(1, "russian.bdf:9: the character set is KOI8-R, not ISO10646 or ISO8859-1")
+  })
+}
+
+const question_mark = "chars ?\n##.\n..#\n.#.\n...\n.#.\n"
+
+fn expect_in_report(lines: Str) {
+  expect read_file("out/report.txt") is some(text) and text.contains("\n{lines}\n")
+}
+
+test "a mistake in a fill font is refused with that font's name" with scenarios {
+  with_tool(() => {
+    write_file("main.txt", question_mark)
+    whole = bdf_font("4 6 0 -1", [(111, 4, "3 3 0 0", "E0 A0 E0")])
+    write_file("cut.bdf", whole.trim_suffix("ENDFONT\n"))
+    expect run_command("main.txt --fill cut.bdf --cell 4x6 -o out")
+      == failure(1, "cut.bdf:22: the file ends with no ENDFONT")
+    expect outputs().all(file => file is none)
+  })
+}
+
+test "a fill font supplies what the main font can't draw or compose, if it fits" with scenarios {
+  with_tool(() => {
+    write_file(
+      "main.txt",
+      "chars ? e U+0301\n##. ... ...\n..# .#. ...\n.#. ### ...\n... #.. ..#\n.#. .## .#.\n",
+    )
+    write_file("more.bdf", bdf_font("8 6 0 -1", [
+      (101, 4, "3 3 0 0", "E0 C0 E0"),
+      (120, 4, "3 3 0 0", "A0 40 A0"),
+      (233, 4, "3 5 0 0", "20 00 E0 C0 E0"),
+      (19968, 8, "7 1 0 2", "FE"),
+    ]))
+    write_file("log", "éx一\n")
+    expect summary_of("main.txt log --fill more.bdf --cell 4x8 --descent 1 --slots 8 -o out") == """
+      Slots: 5 of 8 filled
+      Characters: 5 shown (1 composed, 0 clipped), 1 substituted
+      Samples: 3 printed, 1 substituted
+      From fill fonts: 1 shown
+
+      """
+    expect_in_report("== From fill fonts ==\nU+0078 x from more.bdf\n")
+  })
+}
+
+test "fill fonts are tried in order, and the report names each character's" with scenarios {
+  with_tool(() => {
+    write_file("main.txt", "chars ? z\n##. ...\n..# ...\n.#. ##.\n... .#.\n.#. .##\n")
+    write_file("one.txt", "chars a\n.##\n#.#\n.##\nchars b\n#.....\n######\n######\n")
+    write_file(
+      "two.txt",
+      "chars a b c\n### #.. ...\n#.# #.. ...\n### ##. .##\n#.# #.# #..\n#.# ##. .##\n",
+    )
+    write_file("log", "b\n")
+    arguments = "main.txt log --fill one.txt --fill two.txt --cell 4x6 -o out"
+    expect summary_of("{arguments} --slots 3") == """
+      Slots: 3 of 3 filled
+      Characters: 3 shown (0 composed, 0 clipped), 2 substituted
+      Samples: 1 printed, 0 substituted
+      From fill fonts: 1 shown
+
+      """
+    expect_in_report("== From fill fonts ==\nU+0062 b from two.txt\n")
+    expect summary_of("{arguments} --slots 4").ends_with("From fill fonts: 2 shown\n")
+    expect_in_report("== From fill fonts ==\nU+0061 a from one.txt\nU+0062 b from two.txt\n")
+  })
+}
+
+test "a filled character may be required in the slot of one with the same pixels" with scenarios {
+  with_tool(() => {
+    write_file("main.txt", "{question_mark}chars o\n..####..\n{".#....#.\n".repeat(6)}..####..\n")
+    write_file(
+      "uni.hex",
+      "003F:000000003C4242020408080008080000\n043E:0000000000003C4242424242423C0000\n",
+    )
+    write_file("slots.txt", "3 o\n3 U+043E\n")
+    write_file("log", "oо?\n")
+    expect summary_of("main.txt log --fill uni.hex --require slots.txt --slots 4 -o out") == """
+      Slots: 2 of 4 filled
+      Characters: 3 shown (0 composed, 0 clipped), 0 substituted
+      Samples: 3 printed, 0 substituted
+      From fill fonts: 1 shown
+
+      """
+  })
+}
+
+test "the main font alone sets the baseline, and a fill font sits on it" with scenarios {
+  with_tool(() => {
+    write_file("deep", "descent 2\nchars x\n#\n#\n#\n#")
+    expect glyph_bytes("font --fill deep -o out --cell 2x5 --slots 2 --replacement x")
+      == [0, 0x80, 0x80, 0x80, 0x80, 0, 0, 0x80, 0, 0]
+  })
+}
+
+test "a fill font that supplies nothing adds only its count and an empty section" with scenarios {
+  with_tool(() => {
+    plain = summary_of(small)
+    before = outputs()
+    expect summary_of("{small} --fill font") == "{plain}From fill fonts: 0 shown\n"
+    expect outputs()[..3] == before[..3]
+    expect_in_report("== From fill fonts ==\nNone.")
   })
 }

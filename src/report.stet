@@ -1,6 +1,8 @@
 // Tells the user what was changed to make the font fit.
+import printf
 import ./align { Offset }
 import ./cell { Cell }
+import ./filling { Fill }
 import ./glyphs { Glyph, Glyphs }
 import ./packing { Packing }
 import ./picture { Picture }
@@ -9,11 +11,12 @@ import ./source { code_point, label }
 
 const sheet_columns = 96
 
-pub fn summary(packing: Packing, glyphs: Glyphs, usage: Usage) -> Text {
+pub fn summary(packing: Packing, glyphs: Glyphs, usage: Usage, fills: [Fill]) -> Text {
   pictures = packing.slots.pictures
   shown = shown_chars(packing)
   clipped = shown.count(char => glyphs[char].clipped_count() > 0)
   composed = shown.count(char => not glyphs[char].parts.is_empty())
+  filled = shown.count(char => glyphs[char].origin > 0)
   printed = usage.values().sum()
   missed = usage.filter((char, _) => packing.entries[char].stand_in is not none).values().sum()
   [
@@ -21,6 +24,7 @@ pub fn summary(packing: Packing, glyphs: Glyphs, usage: Usage) -> Text {
     "Characters: {shown.size} shown ({composed} composed, {clipped} clipped), ",
     "{packing.entries.size - shown.size} substituted\n",
     "Samples: {printed} printed, {missed} substituted\n",
+    if fills.is_empty() { "" } else { "From fill fonts: {filled} shown\n" },
   ].join("")
 }
 
@@ -66,7 +70,13 @@ pub spec fn tells_clipping(report: [u8], char: Char, glyph: Glyph) -> Bool {
   }
 }
 
-pub fn write(packing: Packing, glyphs: Glyphs, usage: Usage, cell: Cell) -> Text {
+pub fn write(
+  packing: Packing,
+  glyphs: Glyphs,
+  usage: Usage,
+  cell: Cell,
+  fills: [Fill] = [],
+) -> Text {
   claim every char, entry in packing.entries {
     if entry.stand_in is some(stand_in) {
       tells_stand_in(result, char, stand_in, packing, glyphs, usage)
@@ -82,7 +92,7 @@ pub fn write(packing: Packing, glyphs: Glyphs, usage: Usage, cell: Cell) -> Text
   unprinted = other_substitutions(packing, usage)
   clipped = clippings(shown, glyphs)
 
-  var text = summary(packing, glyphs, usage)
+  var text = summary(packing, glyphs, usage, fills)
   text.add("Cell: {cell.width}x{cell.height}, with a descent of {cell.height - cell.ascent}\n")
   text.add("Replacement: {label(packing.replacement)}, which any unknown character also shows\n")
   add_section(edit text, "Substituted, and in the samples", printed)
@@ -98,6 +108,11 @@ pub fn write(packing: Packing, glyphs: Glyphs, usage: Usage, cell: Cell) -> Text
     shown.filter_map(char => resizing(char, glyphs[char], cell)),
   )
   add_section(edit text, "Composed", shown.filter_map(char => composition(char, glyphs[char])))
+  if not fills.is_empty() {
+    filled = shown.filter_map(char => filling_of(char, glyphs[char], fills))
+    add_section(edit text, "From fill fonts", filled)
+  }
+
   add_section(edit text, "Shared slots", sharing(packing))
   add_section(edit text, "Substituted, and not in the samples", unprinted)
   add_section(edit text, "The table", sheet(packing, cell))
@@ -296,6 +311,11 @@ fn composition(char: Char, glyph: Glyph) -> Text? {
   sum = "{label(char)} = {glyph.parts.map(part => label(part)).join(" + ")}"
   if glyph.lost_rows == 0 { return sum }
   "{sum}, shortened by {glyph.lost_rows.with_noun("row", "rows")}"
+}
+
+fn filling_of(char: Char, glyph: Glyph, fills: [Fill]) -> Text? {
+  if glyph.origin == 0 { return none }
+  "{label(char)} from {printf.replace_control_chars(fills[glyph.origin - 1].name)}"
 }
 
 fn sharing(packing: Packing) -> List<Text> {

@@ -128,6 +128,13 @@ test "a line's overhang is counted and marked as clipped, and its old size is it
   expect text.contains("\nU+2500 ─ was 2x1\n")
 }
 
+test "a fill font's name can't break its line" {
+  cell = Cell { width: 1, height: 1, ascent: 1 }
+  fills = [Fill { name: "a\nb", font: font.parse("chars ?\n#") }]
+  glyph = filling.collect(Map(), fills, cell)['?']
+  expect filling_of('?', glyph, fills) == "U+003F ? from a\u{fffd}b"
+}
+
 test "an empty section says so" {
   var text = ""
   add_section(edit text, "Composed", [])
