@@ -52,8 +52,8 @@ def nudge(positions, room):
     return min(range(min(flush), max(flush) + 1), key=abs)
 
 
-def aligned(drawing, cell):
-    rows, pixels = drawing.rows, ink(drawing.rows)
+def aligned(drawing, cell, overhang=frozenset()):
+    rows, pixels = drawing.rows, ink(drawing.rows) | overhang
     left, top = (cell.width - len(rows[0])) // 2, cell.ascent + drawing.descent - len(rows)
     right = nudge({x + left for x, _ in pixels}, cell.width)
     down = nudge({y + top for _, y in pixels}, cell.height)
@@ -255,8 +255,9 @@ def check(font, usage, required, width, height, slots, descent=None):
     assert all(holders[table[slot]] == 1 for slot in range(slots) if slot not in required.values())
 
 
-inputs = make_inputs()
-check(*inputs, width=8, height=16, slots=256)
-check(*inputs, width=6, height=11, slots=128)
-check(*inputs, width=19, height=24, slots=512)
-check(*inputs, width=9, height=14, slots=300, descent=3)
+if __name__ == "__main__":
+    inputs = make_inputs()
+    check(*inputs, width=8, height=16, slots=256)
+    check(*inputs, width=6, height=11, slots=128)
+    check(*inputs, width=19, height=24, slots=512)
+    check(*inputs, width=9, height=14, slots=300, descent=3)
