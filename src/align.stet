@@ -11,9 +11,11 @@ pub data Aligned {
   clipped: Picture,  // the pixels of the drawing that fell outside the cell
 }
 
-// Where a grid's left column belongs, to leave equal margins or one more pixel on the right.
+// Where the picture's left column belongs, for its grid to have equal room on each side, or one
+// more pixel on the right.
 pub spec fn centered_left(drawing: Drawing, cell: Cell) -> Int {
-  (cell.width - drawing.picture.width).floor_div(2)
+  sides = drawing.margins.sides
+  (cell.width - (drawing.picture.width - 2 * sides)).floor_div(2) - sides
 }
 
 // Where a grid's top row belongs, for its last `descent` rows to be those below the baseline.
@@ -119,9 +121,20 @@ fn nudge_into(cell: Cell, drawing: Drawing) -> Offset {
   }
 }
 
+pub spec fn fits_somewhere(grid: Picture, cell: Cell) -> Bool {
+  any x: Int {
+    any y: Int { fits_at(grid, cell, x, y) }
+  }
+}
+
 // Whether `align` would keep all the ink.
 pub fn can_fit(drawing: Drawing, cell: Cell) -> Bool {
+  claim result == fits_somewhere(drawing.picture, cell)
+
+  prove if drawing.picture.is_blank() { fits_at(drawing.picture, cell, 0, 0) }
   ink = drawing.picture.ink_bounds() else return true
+  prove fits_at(drawing.picture, cell, -ink.columns.start, -ink.rows.start)
+    == (ink.columns.size() <= cell.width and ink.rows.size() <= cell.height)
   ink.columns.size() <= cell.width and ink.rows.size() <= cell.height
 }
 

@@ -63,8 +63,11 @@ spec fn Conversion.prints_touching(self, char: Char, edges: Edges, cell: Cell) -
 }
 
 pub fn convert(font: Font, fills: [Fill], cell: Cell, request: Request) -> Conversion {
-  // A character's own picture is its drawing, fitted to the cell.
-  claim if succeeds and fills.is_empty() { glyphs.are_glyphs_of(result.fitted, font, cell) }
+  // A character's own picture is its drawing in the first font that has it, fitted to the cell.
+  claim if succeeds { filling.are_first_choices(result.fitted, font, fills, cell) }
+
+  // Rule 9 is proved of these glyphs, in filling.stet.
+  claim if succeeds { result.fitted == filling.collect(font, fills, cell) }
 
   // Rule 1: a required character is in its slot, with its own picture.
   claim if succeeds {
@@ -87,8 +90,8 @@ pub fn convert(font: Font, fills: [Fill], cell: Cell, request: Request) -> Conve
 
   // Rule 4: whatever is printed for a line-drawing character touches the edges that its grid did.
   claim if succeeds {
-    every char, drawing in font {
-      not lines.is_line(char) or result.prints_touching(char, drawing.grid().edges(), cell)
+    every char, glyph in result.fitted {
+      not lines.is_line(char) or result.prints_touching(char, glyph.drawing.grid().edges(), cell)
     }
   }
 
@@ -112,8 +115,10 @@ pub fn convert(font: Font, fills: [Fill], cell: Cell, request: Request) -> Conve
     char_is_accounted_for(made, char, request.usage, cell)
   }
 
-  prove every char, drawing in font {
-    if lines.is_line(char) { made.prints_touching(char, drawing.grid().edges(), cell) }
+  prove every char, glyph in made.fitted {
+    if lines.is_line(char) {
+      made.prints_touching(char, glyph.drawing.grid().edges(), cell)
+    }
   } by {
     joins_are_touched(made, char, request.usage, cell)
   }

@@ -46,10 +46,29 @@ pub fn Drawing.box(self) -> Bounds {
   }
 }
 
-pub fn Drawing.grid(self) -> Picture { @picture.crop(@box()) }
+pub fn Drawing.grid(self) -> Picture {
+  claim result.width == @picture.width - 2 * @margins.sides
+  claim result.height == @picture.height - @margins.top - @margins.bottom
+  claim every y in 0..result.height {
+    every x in 0..result.width {
+      result.has_ink(x, y) == @picture.is_inked(x + @margins.sides, y + @margins.top)
+    }
+  }
+
+  @picture.crop(@box())
+}
 
 // The picture with only the ink that's outside the grid.
 pub fn Drawing.overhang(self) -> Picture {
+  // Rule 5: each pixel is in the grid or else in this.
+  claim result.width == @picture.width and result.height == @picture.height
+  claim every y in 0..result.height {
+    every x in 0..result.width {
+      result.has_ink(x, y)
+        == (@picture.has_ink(x, y) and not @grid().is_inked(x - @margins.sides, y - @margins.top))
+    }
+  }
+
   Bounds { columns, rows } = @box()
   Picture.traced(@picture.width, @picture.height, (x, y) => {
     @picture.has_ink(x, y) and not (columns.has(x) and rows.has(y))

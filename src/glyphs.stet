@@ -83,6 +83,14 @@ pub spec fn is_fitted(glyph: Glyph, char: Char, drawing: Drawing, cell: Cell) ->
     }
 }
 
+pub proof fn is_whole_if_it_fits(glyph: Glyph, char: Char, drawing: Drawing, cell: Cell) {
+  require is_fitted(glyph, char, drawing, cell)
+  claim (glyph.line_kind() is not none) == lines.is_line(char)
+  claim if not lines.is_line(char) and align.fits_somewhere(drawing.picture, cell) {
+    glyph.clipped.is_blank()
+  }
+}
+
 pub spec fn is_composed(glyph: Glyph, char: Char, font: Font, cell: Cell) -> Bool {
   opaque
   compose.compose(char, font, cell) is some(composed)
@@ -97,24 +105,41 @@ pub type Glyphs = Map<Char, Glyph>
 const first_accented: u32 = 0xc0
 const last_accented: u32 = 0x212b  // the angstrom sign
 
-// Whether each of the font's drawings has its glyph, and any other glyph was composed.
-pub spec fn are_glyphs_of(glyphs: Glyphs, font: Font, cell: Cell) -> Bool {
-  (every char, drawing in font {
-    glyphs.has(char)
-      and is_fitted(glyphs[char], char, drawing, cell)
-      and glyphs[char].parts.is_empty()
-  }) and every char, glyph in glyphs { font.has(char) or is_composed(glyph, char, font, cell) }
+// Whether the glyph is the font's drawing of the character, or was composed if there's none.
+pub spec fn is_glyph_of(glyph: Glyph, char: Char, font: Font, cell: Cell) -> Bool {
+  drawing = font.get(char) else return is_composed(glyph, char, font, cell)
+  is_fitted(glyph, char, drawing, cell) and glyph.parts.is_empty()
+}
+
+// Whether the font draws the character, or can compose it.
+pub spec fn supplies(font: Font, char: Char, cell: Cell) -> Bool {
+  font.has(char)
+    or first_accented <= Int(char) <= last_accented
+      and compose.compose(char, font, cell) is not none
 }
 
 pub fn collect(font: Font, cell: Cell, origin: Size = 0) -> Glyphs {
-  claim are_glyphs_of(result, font, cell)
+  claim every char: Char {
+    if supplies(font, char, cell) { result.has(char) }
+  }
+
+  claim every char, glyph in result {
+    is_glyph_of(glyph, char, font, cell) and glyph.origin == origin
+  }
+
   claim every _, glyph in result {
     glyph.picture.width == cell.width and glyph.picture.height == cell.height
   }
 
   var glyphs = Map<Char, Glyph>()
-  for code in first_accented..=last_accented {
-    invariant every done, glyph in glyphs { is_composed(glyph, done, font, cell) }
+  for code in first_accented..last_accented + 1 {
+    invariant every done, glyph in glyphs {
+      is_composed(glyph, done, font, cell) and glyph.origin == origin
+    }
+
+    invariant every done: Char {
+      if Int(done) < code and supplies(font, done, cell) { font.has(done) or glyphs.has(done) }
+    }
 
     char = Char.of(code) else panic("the range has no surrogates")
     if font.has(char) { continue }
@@ -125,6 +150,11 @@ pub fn collect(font: Font, cell: Cell, origin: Size = 0) -> Glyphs {
 
   for char, drawing in font {
     invariant every done, glyph in glyphs { font.has(done) or is_composed(glyph, done, font, cell) }
+    invariant every _, glyph in glyphs { glyph.origin == origin }
+    invariant every done: Char {
+      if supplies(font, done, cell) { font.has(done) or glyphs.has(done) }
+    }
+
     invariant every done, drawn in font {
       _rest.has(done)
         or glyphs.has(done)

@@ -71,9 +71,20 @@ pub fn Picture.add_ink(edit self, x: Int, y: Int) {
 }
 
 pub fn Picture.ink_count(self) -> Int {
-  claim if result == 0 { @is_blank() }
+  claim (result == 0) == @is_blank()
+
+  prove every at in 0..@pixels.size {
+    if @pixels[at] { not @is_blank() }
+  } by {
+    inked_is_not_blank(self, at % @width, at / @width)
+  }
 
   @pixels.count(is_inked => is_inked)
+}
+
+proof fn inked_is_not_blank(picture: Picture, x: Int, y: Int) {
+  require picture.is_inked(x, y)
+  claim not picture.is_blank()
 }
 
 // The number of pixels in which two pictures of the same size differ.
