@@ -21,6 +21,18 @@ pub fn Drawing.boxed(
   height: Size,
   descent: Int,
 ) -> Drawing {
+  claim result.picture.width == width + 2 * result.margins.sides
+  claim result.picture.height == result.margins.top + height + result.margins.bottom
+  claim result.descent == descent + result.margins.bottom
+
+  // Rule 5: the picture has all of the bitmap's ink, and no other.
+  claim every y: Int {
+    every x: Int {
+      bitmap.is_inked(x, y)
+        == result.picture.is_inked(x + left + result.margins.sides, y + top + result.margins.top)
+    }
+  }
+
   ink = bitmap.ink_bounds() else return Drawing { picture: Picture.blank(width, height), descent }
   margins = Margins {
     sides: max(0, max(-(left + ink.columns.start), left + ink.columns.end - width)),
