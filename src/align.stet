@@ -131,7 +131,6 @@ pub spec fn fits_somewhere(grid: Picture, cell: Cell) -> Bool {
 pub fn can_fit(drawing: Drawing, cell: Cell) -> Bool {
   claim result == fits_somewhere(drawing.picture, cell)
 
-  prove if drawing.picture.is_blank() { fits_at(drawing.picture, cell, 0, 0) }
   ink = drawing.picture.ink_bounds() else return true
   prove fits_at(drawing.picture, cell, -ink.columns.start, -ink.rows.start)
     == (ink.columns.size() <= cell.width and ink.rows.size() <= cell.height)

@@ -122,9 +122,6 @@ pub proof fn earlier_glyphs_stay(font: Font, fills: [Fill], count: Size, cell: C
   }
 
   first_glyph_stays(char, font, fills, count, fills.size, cell)
-  prove collect(font, fills[..count], cell).get(char)
-    == first_glyph(char, font, fills[..count], count, cell)
-  prove collect(font, fills, cell).get(char) == first_glyph(char, font, fills, fills.size, cell)
 }
 
 proof fn first_glyph_stays(

@@ -149,8 +149,6 @@ pub fn collect(font: Font, cell: Cell, origin: Size = 0) -> Glyphs {
   }
 
   for char, drawing in font {
-    invariant every done, glyph in glyphs { font.has(done) or is_composed(glyph, done, font, cell) }
-    invariant every _, glyph in glyphs { glyph.origin == origin }
     invariant every done: Char {
       if supplies(font, done, cell) { font.has(done) or glyphs.has(done) }
     }
