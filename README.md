@@ -22,6 +22,7 @@ The first operand is the font, and the others are samples of what the console wi
 | `--cell WxH` | 8x16 | the size of every glyph |
 | `--descent ROWS` | centers the font | how many of the cell's rows are below the baseline |
 | `--slots N` | 256 | the size of the table, up to 65,536 |
+| `--fill FONT` | | a font for the characters that those before it lack; repeat it for more fonts |
 | `--require FILE` | | characters that must be in certain slots; repeat it for more lists |
 | `--replacement CHAR` | U+FFFD, or else `?` | what to show when nothing is like a character |
 
@@ -29,9 +30,12 @@ It exits with 1 if an input has a mistake or the table can't hold what it must, 
 option or a file that can't be read, and with 3 if it can't write.
 
 ## What it reads
-A character is written as itself, or as in `U+00E9`. A line that starts with `//` is a comment.
+A font may be grids, BDF or Unifont's .hex. Its content tells which, and not its name.
 
-**A font** names some characters after `chars`, and draws their grids side by side. Grids can have
+In grids and required lists, a character is written as itself, or as in `U+00E9`. A line that starts
+with `//` is a comment.
+
+**A font of grids** names some characters after `chars`, and draws their grids side by side. Grids can have
 any size. `descent` says how many rows are below the baseline in the grids after it, and starts at 0.
 
     chars ? o U+0020
@@ -48,6 +52,19 @@ any size. `descent` says how many rows are below the baseline in the grids after
 
 Draw a box or block character in its whole cell, since the edges of its grid count as the cell's.
 
+**A .hex font** has a line of `CODE:DIGITS` for each character: 16 rows, with a descent of 2, and 8
+pixels wide for every 32 digits.
+
+**A BDF font** begins with STARTFONT. If it names a character set, that has to be ISO10646 or ISO8859-1.
+A character's box counts as its grid. It's DWIDTH wide (at least 1), and reaches FONT_ASCENT above the
+baseline and FONT_DESCENT below, with FONTBOUNDINGBOX giving any of those that's missing. An ordinary
+character keeps ink that overhangs its box. A line-drawing one loses it, and is reported as clipped.
+Sizes and offsets may be up to 1,000 either way.
+
+**Fill fonts** may be in any format. A character comes from the first font that draws it or can compose
+it: the main font, and then the fill fonts in order. A fill font's ordinary character is passed over if
+it would be clipped. With `--fill`, the summary ends with a line such as `From fill fonts: 12 shown`.
+
 **The required characters** are listed after the slot of the first. The others take the next slots.
 
     0x20 U+0020..~
@@ -62,8 +79,8 @@ require your horizontal lines to be there.
 - **lookup.bin** is 32-bit little-endian words: a count, the replacement's slot, and then that many
   pairs of a code point and its slot, sorted. Show the replacement for any other code point.
 - **font.h** has both tables in C. `font_glyphs[font_slot(code)]` is the bitmap for a code point.
-- **report.txt** lists what was substituted, clipped, nudged, resized, composed, shortened and
-  shared, and draws the table.
+- **report.txt** lists what was substituted, clipped, nudged, resized, composed, shortened,
+  filled (and from which font) and shared, and draws the table.
 
 No file is replaced until all four are written. A kill, a crash or a disk fault while they're being put in
 place can still leave some old and some new, so run it again.
@@ -80,20 +97,32 @@ run that isn't refused. The claims are on `convert`, in src/conversion.stet.
   It's nudged only if it would overhang, and clipped only if it can't fit. If it's in the table, the
   report marks each pixel that was clipped.
 - A line-drawing character's own picture is its grid, extended, scaled or repeated. Whatever is shown
-  for it touches every edge that its grid touched.
+  for it touches every edge that its grid touched. If it's in the table, the report marks each pixel
+  that was outside its box.
+- A character comes from the main font if that draws it or can compose it. A fill font's drawing that
+  fits the cell never gives way to a later font's. A filled character is made from one font, and isn't
+  clipped unless it's a line.
+- In the same cell and on the same baseline, adding a fill font never changes the own picture of a
+  character that the fonts before it supply (`earlier_glyphs_stay`, in src/filling.stet).
 - No slot is left empty while a glyph goes without one. No picture has a slot while one that's printed
   more goes without, unless it's required, is the replacement, or is a line that was kept back.
 
-**Proved** in src/main.stet: the options' cell, descent, slots, required lists and samples are the ones
-used, and what's handed over to be saved is what `convert` made. Nothing is saved by a run that's
-refused, or before every input has passed the check against overwriting.
+**Proved** in src/main.stet: the options' cell, descent, slots, fill fonts, required lists and samples
+are the ones used, and what's handed over to be saved is what `convert` made. Nothing is saved by a run
+that's refused, or before every input has passed the check against overwriting.
+
+**Proved** in src/font.stet: putting a BDF character's bitmap in its box loses no pixel and adds none.
+Reading the bitmap, the box and the offsets from the file is only tested.
 
 **Only tested,** which is where those proofs stop:
-- Reading the command line, the font, the samples and the required lists. Finding the baseline without
-  `--descent`, and choosing the replacement.
+- Reading the command line, the fonts, the samples and the required lists, and so that every format
+  gives the same table. Choosing the replacement.
+- Finding the baseline without `--descent`, and that fill fonts have no say in it.
+- That a letter which a fill font can compose is taken before a later font's.
 - Composing, and reporting the rows that a composed letter lost. The proofs take its drawing as given.
 - Choosing a stand-in, and the lookalike that a lacking character's uses count for. How far a nudge
-  goes. Whether a line is extended, scaled or repeated. Which slot each picture gets.
+  goes. Whether a line is extended, scaled or repeated. Which slot each picture gets, and who wins
+  a tie.
 - Which lines are kept back, and that none is when a required line can stand in for it.
 - That a run isn't refused when there's room for all that's kept back.
 - All of font.h. test/example.sh compiles it, and compares it with the two binary files.
@@ -102,5 +131,6 @@ refused, or before every input has passed the check against overwriting.
 - Writing the files, and telling that an input is one of them.
 
 test/rules.py works out the pictures for itself, and checks rules 1 to 6 of NOTES.md from the written
-files, on a font of 65,000 characters. A font of that size takes under a second, and one with all of
-Unicode takes about 8 seconds and 1.2 GB.
+files, on a font of 65,000 characters. test/fonts.py does so for the formats, overhangs and fill fonts.
+A font of that size takes under a second in any format, and one with all of Unicode takes 7 to 9 seconds
+and 1.2 GB. Memory grows with the boxes, even blank ones: 500 BDF characters of 1000x2000 take 2.9 GB.

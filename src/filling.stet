@@ -55,7 +55,8 @@ fn offered(font: Font, cell: Cell, origin: Size) -> Glyphs {
   offers
 }
 
-// Whether each glyph is from the font that it names, and no earlier font could have supplied it.
+// Whether each glyph is from the font that it names, and none is taken from a later font when the
+// main one supplies it, or a fill font has a usable drawing of it.
 pub spec fn are_first_choices(found: Glyphs, font: Font, fills: [Fill], cell: Cell) -> Bool {
   (every char, glyph in found {
     if glyph.origin == 0 {

@@ -1,4 +1,5 @@
-// Reads a font that's drawn as text grids. README.md describes the format.
+// What a font is in any format, and how to read one that's drawn as text grids. README.md describes
+// the formats.
 import ./picture { Bounds, Picture, Span }
 import ./source { Mistake }
 
