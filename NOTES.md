@@ -1,12 +1,8 @@
 # Notes
 
 ## Open questions
-- **Is a fill font's clipped character also lacking as a part?** It's taken to be. No letter is composed
-  from it, and if it's an accented letter, that font may compose one that fits in its place.
-- **Does a BDF font name a character set by its FONT line alone?** It's taken to, if it has no
-  CHARSET_REGISTRY and the line is a full X11 name, such as `-misc-fixed-…-KOI8-R`.
-- **Do ties go to the main font outside the contest by usage?** They're taken to, also between lines that
-  could be kept back, and between lines that are equally close to one with no slot.
+- **What if a required character's slot is also reserved?** Rules 1 and 10 can't both hold in that table,
+  so the run is refused with exit 1, as it is for a required slot past the last. That goes for a space too.
 
 ## Rules that must always hold
 1. A character that I require is in the slot that I gave it, with its own picture.
@@ -19,6 +15,9 @@
 7. A run that's refused changes no file, and no run overwrites one of its inputs.
 8. The same drawings give the same table and lookup, whichever format they come in.
 9. Adding a fill font never changes the own picture of a character that the fonts before it supply.
+10. A reserved slot is blank, and no code point is ever looked up to it, even one that's left to the
+    replacement.
+11. No slot that I didn't reserve is left empty while a character that the fonts supply goes without one.
 
 ## Other rules that a user would notice
 - An ordinary character is never scaled. Its grid is centered and put on the baseline. Ink that
@@ -38,10 +37,13 @@
   or one that sets the Linux console's palette. Text after ESC ( 0 still counts as letters, not lines.
 - Characters with the same picture pool their uses. The uses of a character that the font lacks count
   for its best lookalike.
-- After the required slots, the lowest empty ones go to the lines that are kept back, the
-  replacement, and then the rest by usage. Ties and spare slots go to the main font, and then to each
-  fill font in turn. Within a font they go to drawn characters, then composed ones, then clipped or
-  unprintable ones, each in order of code point.
+- After the required slots, the lowest empty ones that aren't reserved go to the lines that are kept
+  back, the replacement, and then the rest by usage. Ties and spare slots go to the main font, and then
+  to each fill font in turn. Within a font they go to drawn characters, then composed ones, then clipped
+  or unprintable ones, each in order of code point.
+- A space needs a slot like any other character, although the reserved ones are blank.
+- With `--reserve`, the report lists the reserved slots in order and in hex, with neighbors joined into
+  a range. In font.h's comments they're "empty", like any slot with no picture.
 - A character with no slot shows the first of these that has one: a lookalike (ế as ê and then e, ╔ as
   ┌), the other case, for a line the closest line that touches its edges, and last the replacement.
 - Rule 4 covers a line with no slot too, even a fill font's. So a slot is kept back for a line that can
@@ -51,7 +53,8 @@
 - The replacement always has a slot. `?` serves if no font has U+FFFD, or it has no room.
 - A required character that can't be drawn or composed is refused. Two may have one slot only if
   their pixels match, and one character can't have two slots.
-- Several `--require` lists count as one. If another option but `--fill` is repeated, the last counts.
+- Several `--require` lists count as one. If another option but `--fill` or `--reserve` is repeated,
+  the last counts.
 - A cell's side is at most 65,535. That and the most slots are what 16 bits can hold.
 - The four files needn't change together if the run is killed.
 
@@ -66,6 +69,8 @@
 - A BDF row needs its width in whole bytes, and may have more. A BBX with no width needs no rows.
 - The limit of 1,000 is on DWIDTH, BBX, FONTBOUNDINGBOX, FONT_ASCENT and FONT_DESCENT. A BBX of negative
   size is refused, and so is a box that needs a FONTBOUNDINGBOX that isn't there.
+- A BDF font with no CHARSET_REGISTRY names a character set if its FONT line is a full X11 name, such
+  as `-misc-fixed-…-KOI8-R`.
 - A BDF font that names no character set is taken as Unicode. CHARS, a DWIDTH outside a character and
   whatever follows ENDFONT are ignored.
 
@@ -74,5 +79,9 @@
   from one font.
 - A fill font's ordinary character that would be clipped is passed over, whether it's drawn or composed.
   One that's only nudged or shortened isn't, and nor is a line that overhangs its box.
+- No letter is composed from a character that was passed over. If it's an accented letter, its font may
+  compose one that fits in its place.
+- The main font also wins ties between lines that could be kept back, and between lines that are equally
+  close to one with no slot.
 - The main font alone sets the default baseline, and all fonts sit on it.
 - A font's name, in a message or the report, is its file's name as the command line gave it.
