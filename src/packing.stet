@@ -181,8 +181,8 @@ pub fn pack(glyphs: Glyphs, request: Request) -> Packing {
 
   var slots = Slots(request.slot_count)
   pin_required(edit slots, request.required, glyphs)
-  kept_lines = reserve_lines(edit slots, glyphs, request.usage)
-  replacement = reserve_replacement(edit slots, request.replacements, glyphs)
+  kept_lines = keep_back_lines(edit slots, glyphs, request.usage)
+  replacement = keep_back_replacement(edit slots, request.replacements, glyphs)
   award_by_demand(edit slots, glyphs, request.usage)
 
   entries = all_entries(slots, glyphs, request, replacement.char)
@@ -281,7 +281,7 @@ fn resident_lines(slots: Slots, glyphs: Glyphs) -> List<Char> {
 
 // Makes sure that each line-drawing character has a stand-in that touches all of its edges. Those
 // that touch the most edges go first, so that one cross usually serves them all.
-fn reserve_lines(edit slots: Slots, glyphs: Glyphs, usage: Usage) -> ProofOnly<List<Char>> {
+fn keep_back_lines(edit slots: Slots, glyphs: Glyphs, usage: Usage) -> ProofOnly<List<Char>> {
   claim slots.extends(old slots) and are_needed(result, glyphs)
   claim every picture: Picture {
     not slots.has(picture)
@@ -319,7 +319,7 @@ fn reserve_lines(edit slots: Slots, glyphs: Glyphs, usage: Usage) -> ProofOnly<L
 // A character whose own picture is in the table.
 data Resident { char: Char, slot: Size }
 
-fn reserve_replacement(edit slots: Slots, choices: [Char], glyphs: Glyphs) -> Resident {
+fn keep_back_replacement(edit slots: Slots, choices: [Char], glyphs: Glyphs) -> Resident {
   claim slots.extends(old slots)
   claim if succeeds {
     choices.has(result.char) and holds_own(slots, result.slot, result.char, glyphs)
