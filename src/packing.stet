@@ -4,11 +4,12 @@ import ./lookalikes
 import ./picture { Edges, Picture }
 import ./required { Required }
 import ./samples { Usage }
-import ./slots { SlotCount, Slots }
+import ./slots { SlotCount, SlotRange, Slots }
 import ./source { label }
 
 pub data Request {
   slot_count: SlotCount,
+  reserved: List<SlotRange> = [],  // these may overlap, but have to be in the table
   required: Required,
   usage: Usage,
   replacements: List<Char>,  // what to show when nothing is like a character, best first
@@ -42,6 +43,7 @@ pub fn Packing.owners(self) -> List<List<Char>> {
 pub type Refusal =
   | not_drawn(Char)
   | outside_table(Char, Size)
+  | slot_reserved(Char, Size)
   | slot_taken(Char, Size)
   | no_replacement(List<Char>)
   | no_room_for_line(Char)
@@ -50,6 +52,7 @@ pub fn Refusal.message(self) -> Text {
   match self {
     :not_drawn(char) => "{label(char)} is required, but the font can't draw or compose it"
     :outside_table(char, slot) => "{label(char)} is required in slot {slot}, which is past the last"
+    :slot_reserved(char, slot) => "{label(char)} is required in slot {slot}, which is reserved"
     :slot_taken(char, slot) => {
       "{label(char)} is required in slot {slot}, but so is a character with other pixels"
     }
@@ -179,7 +182,7 @@ pub fn pack(glyphs: Glyphs, request: Request) -> Packing {
 
   claim if succeeds { is_awarded_by_usage(result, glyphs, request) }
 
-  var slots = Slots(request.slot_count)
+  var slots = Slots(request.slot_count, request.reserved)
   pin_required(edit slots, request.required, glyphs)
   kept_lines = keep_back_lines(edit slots, glyphs, request.usage)
   replacement = keep_back_replacement(edit slots, request.replacements, glyphs)
@@ -265,6 +268,7 @@ fn pin_required(edit slots: Slots, required: Required, glyphs: Glyphs) {
   for char, slot in required {
     glyph = glyphs.get(char) else fail Refusal.not_drawn(char)
     if slot >= slots.pictures.size { fail Refusal.outside_table(char, slot) }
+    if slots.is_reserved[slot] { fail Refusal.slot_reserved(char, slot) }
     if not slots.pin(slot, glyph.picture) { fail Refusal.slot_taken(char, slot) }
   }
 }

@@ -17,6 +17,7 @@ fn packed(
   pins: Str = "",
   font_text: Str = letters,
   fills: [Str] = [],
+  reserved: [(Size, Size)] = [],
 ) -> Packing {
   var usage = Map<Char, Int>()
   samples.count_line(edit usage, sample, 1)
@@ -24,6 +25,7 @@ fn packed(
   height = cell.Side.of(drawings.value_at(0).picture.height) else panic("test fonts are small")
   request = Request {
     slot_count,
+    reserved: reserved.map(((first, last)) => SlotRange { first, last }),
     required: required_list.parse(pins),
     usage,
     replacements: ['\u{fffd}', '?'],
@@ -173,6 +175,25 @@ test "a fill font's line keeps its edges too" {
   expect packed(2, "AA", fills: ["chars ─\n###"]).layout() == "W─ ?"  // W is clipped to ###.
 }
 
+test "slots are given out in the usual order, skipping the reserved ones" {
+  expect packed(6, "BDDDCC", reserved: [(0, 0), (2, 3)]).layout() == " ?   D C"
+  expect packed(5, "BDDDCC", "1 B", reserved: [(4, 4), (0, 0)]).layout() == " B ? D "
+  expect packed(4, "+", font_text: boxes, reserved: [(0, 0)]).layout() == " ┼ ? +"
+}
+
+test "a space has a slot of its own or shows the replacement, although a reserved slot is blank" {
+  spaced = "chars ? U+0020\n#.. ..."
+  expect packed(3, " ", font_text: spaced, reserved: [(0, 0)]).entries[' '] == Entry { slot: 2 }
+  expect packed(2, " ", font_text: spaced, reserved: [(0, 0)]).entries[' ']
+    == Entry { slot: 1, stand_in: '?' }
+  expect packed(3, " ", "0 U+0020", spaced, reserved: [(0, 0)]) fails Refusal.slot_reserved(' ', 0)
+}
+
+test "a table with too few slots left is refused" {
+  expect packed(2, "", reserved: [(0, 1)]) fails Refusal.no_replacement(_)
+  expect packed(3, "", "0 ? ─", boxes, reserved: [(2, 2)]) fails Refusal.no_room_for_line('│')
+}
+
 table Letter | char: Char | shape: Int {
   latin_a    | 'A'        | 0
   cyrillic_a | 'А'        | 0
@@ -234,14 +255,20 @@ type MixedSlot = Int where 0 <= it <= 10
 
 // Fills the table as NOTES.md says, or returns none if the cross and the replacement don't both
 // fit.
-fn modeled_table(slot_count: Int, pins: Map<Char, Size>, sample: [Printed]) -> List<Char?>? {
+fn modeled_table(
+  slot_count: Int,
+  pins: Map<Char, Size>,
+  sample: [Printed],
+  reserved: [Int] = [],
+) -> List<Char?>? {
   var table: List<Char?> = List.filled_by(slot_count, _ => none)
   for char, slot in pins { table[slot] = char }
 
+  open_slots = List.filled_by(slot_count, slot => slot).filter(slot => not reserved.has(slot))
   by_uses = "ABDeê─│┌".char_list().sorted_by(char => -sample.count(use => use.counts_for == char))
   for char in ['┼', '?'] + by_uses {
     if table.has(char) { continue }
-    if table.find(none) is some(free) {
+    if open_slots.first_where(slot => table[slot] is none) is some(free) {
       table[free] = char
     } else if char is '┼' | '?' {
       return none
@@ -251,22 +278,69 @@ fn modeled_table(slot_count: Int, pins: Map<Char, Size>, sample: [Printed]) -> L
   table
 }
 
-test "with required slots, lines and lookalikes, the table is the one that the notes describe" (
-  sample: List<Printed>,
-  wishes: List<(Pinnable, MixedSlot)>,
-  last_slot: MixedSlot,
-) {
+// Grants the wishes that don't clash with earlier ones.
+fn pins_for(wishes: [(Pinnable, MixedSlot)], last_slot: MixedSlot) -> Map<Char, Size> {
   var pins = Map<Char, Size>()
   for (char, wish) in wishes {
     slot = wish % (last_slot + 1)
     if not pins.has(char) and not pins.values().has(slot) { pins[char] = slot }
   }
 
+  pins
+}
+
+test "with required slots, lines and lookalikes, the table is the one that the notes describe" (
+  sample: List<Printed>,
+  wishes: List<(Pinnable, MixedSlot)>,
+  last_slot: MixedSlot,
+) {
+  pins = pins_for(wishes, last_slot)
   var usage = Map<Char, Int>()
   for use in sample { usage.increment(use.char) }
   request = Request { slot_count: last_slot + 1, required: pins, usage, replacements: ['?'] }
   if modeled_table(last_slot + 1, pins, sample) is some(expected) {
     expect pack(mixed, request).owners().map(owners => owners.first()) == expected
+  } else if pins.has('?') {
+    expect pack(mixed, request) fails Refusal.no_room_for_line(_)
+  } else {
+    expect pack(mixed, request) fails Refusal.no_replacement(_)
+  }
+}
+
+type Extra = Int where 0 <= it <= 2
+
+test "with reserved slots too, the table is the one that the notes describe" (
+  sample: List<Printed>,
+  wishes: [(Pinnable, MixedSlot); 2],
+  pin_count: Extra,
+  spans: [(MixedSlot, Extra); 2],
+  last_slot: MixedSlot,
+) {
+  pins = pins_for(wishes[..pin_count], last_slot)
+  ranges = spans.map(((start, extra)) => {
+    first = start % (last_slot + 1)
+    SlotRange { first, last: min(first + extra, last_slot) }
+  })
+
+  reserved =
+    ranges.flat_map(range => List.filled_by(range.last + 1 - range.first, at => range.first + at))
+  var usage = Map<Char, Int>()
+  for use in sample { usage.increment(use.char) }
+  request = Request {
+    slot_count: last_slot + 1,
+    reserved: ranges,
+    required: pins,
+    usage,
+    replacements: ['?'],
+  }
+
+  if pins.any((_, slot) => reserved.has(slot)) {
+    expect pack(mixed, request) fails Refusal.slot_reserved(_, _)
+  } else if modeled_table(last_slot + 1, pins, sample, reserved) is some(expected) {
+    packing = pack(mixed, request)
+    expect packing.owners().map(owners => owners.first()) == expected
+    expect not reserved.has(packing.replacement_slot)
+    expect packing.entries.all((_, entry) => not reserved.has(entry.slot))
   } else if pins.has('?') {
     expect pack(mixed, request) fails Refusal.no_room_for_line(_)
   } else {

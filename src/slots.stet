@@ -1,19 +1,26 @@
-// The console's fixed table of pictures. A slot that has been filled never changes.
+// The console's fixed table of pictures. A slot that has been filled never changes, and one
+// that's reserved is never filled.
 import ./picture { Picture }
 
 // The header that's written holds a slot's number in 16 bits.
 pub type SlotCount = Int where 1 <= it <= 65_536
 
+// Both ends are included.
+pub data SlotRange { first: Size, last: Size }
+
 pub type Slots {
   pub readonly pictures: List<Picture?>,
-  homes: Map<Picture, Size>,  // the first slot that each picture was put in
-  first_free: Size,           // every slot before this one is filled
+  pub readonly is_reserved: List<Bool>,  // whether each slot is left for the kernel to draw in
+  homes: Map<Picture, Size>,             // the first slot that each picture was put in
+  first_free: Size,                      // every slot before this one is filled or reserved
 }
+  claim @is_reserved.size == @pictures.size
+    and every slot, held in @pictures { held is none or not @is_reserved[slot] }
   claim every picture, slot in @homes { @holds(slot, picture) }
   claim every held in @pictures {
     held is none or held is some(picture) and @homes.has(picture)
   }
-  claim every slot, held in @pictures { slot >= @first_free or held is not none }
+  claim every slot in 0..@first_free { not @is_free(slot) }
 
 pub spec fn Slots.holds(self, slot: Int, picture: Picture) -> Bool {
   0 <= slot < @pictures.size and @pictures[slot] == picture
@@ -25,21 +32,32 @@ pub spec fn Slots.has(self, picture: Picture) -> Bool {
   @homes.has(picture)
 }
 
+spec fn Slots.is_free(self, slot: Int) -> Bool {
+  @pictures.get(slot) is some(none) and @is_reserved.get(slot) == false
+}
+
 pub spec fn Slots.is_full(self) -> Bool {
-  every held in @pictures { held is not none }
+  every slot in 0..@pictures.size { not @is_free(slot) }
 }
 
 // Whether this is the same table as `earlier`, with at most some empty slots filled.
 pub spec fn Slots.extends(self, earlier: Slots) -> Bool {
   @pictures.size == earlier.pictures.size
+    and @is_reserved == earlier.is_reserved
     and every slot, held in earlier.pictures { held is none or @pictures[slot] == held }
 }
 
-pub fn Slots.new(count: SlotCount) -> Slots {
+pub fn Slots.new(count: SlotCount, reserved: [SlotRange]) -> Slots {
+  require reserved.all(range => range.last < count)
   claim result.pictures.size == count
   claim every picture: Picture { not result.has(picture) }
 
-  Slots { pictures: List.filled_by(count, _ => none), homes: Map(), first_free: 0 }
+  var is_reserved = List.filled(count, false)
+  for range in reserved {
+    for slot in range.first..=range.last { is_reserved[slot] = true }
+  }
+
+  Slots { pictures: List.filled_by(count, _ => none), is_reserved, homes: Map(), first_free: 0 }
 }
 
 pub fn Slots.find(self, picture: Picture) -> Size? {
@@ -48,23 +66,24 @@ pub fn Slots.find(self, picture: Picture) -> Size? {
   @homes.get(picture)
 }
 
-// Returns false if the slot holds some other picture.
+// Returns false if the slot is reserved, or holds some other picture.
 pub fn Slots.pin(edit self, slot: Size, picture: Picture) -> Bool {
   require slot < @pictures.size
   claim @extends(old self) and result == @holds(slot, picture)
-  claim @first_free == old @first_free and @pictures[slot] is not none
+  claim @first_free == old @first_free and not @is_free(slot)
   claim every other: Picture {
     @has(other) == ((old self).has(other) or result and other == picture)
   }
 
+  if @is_reserved[slot] { return false }
   if @pictures[slot] is some(held) { return held == picture }
   @pictures[slot] = picture
   if not @homes.has(picture) { @homes[picture] = slot }
   true
 }
 
-// Gives the picture the lowest empty slot, unless it has one already. Returns none if it has to go
-// without.
+// Gives the picture the lowest slot that's neither filled nor reserved, unless it has one already.
+// Returns none if it has to go without.
 pub fn Slots.award(edit self, picture: Picture) -> Size? {
   claim @extends(old self)
   claim if result is some(slot) { @holds(slot, picture) }
