@@ -7,12 +7,14 @@ import ./glyphs { Glyph, Glyphs }
 import ./packing { Packing }
 import ./picture { Picture }
 import ./samples { Usage }
+import ./slots { slot_name }
 import ./source { code_point, label }
 
 const sheet_columns = 96
 
 pub fn summary(packing: Packing, glyphs: Glyphs, usage: Usage, fills: [Fill]) -> Text {
   pictures = packing.slots.pictures
+  reserved = packing.slots.is_reserved.count(is_reserved => is_reserved)
   shown = shown_chars(packing)
   clipped = shown.count(char => glyphs[char].clipped_count() > 0)
   composed = shown.count(char => not glyphs[char].parts.is_empty())
@@ -20,7 +22,8 @@ pub fn summary(packing: Packing, glyphs: Glyphs, usage: Usage, fills: [Fill]) ->
   printed = usage.values().sum()
   missed = usage.filter((char, _) => packing.entries[char].stand_in is not none).values().sum()
   [
-    "Slots: {pictures.count(held => held is not none)} of {pictures.size} filled\n",
+    "Slots: {pictures.count(held => held is not none)} of {pictures.size} filled",
+    if reserved == 0 { "\n" } else { ", {reserved} reserved\n" },
     "Characters: {shown.size} shown ({composed} composed, {clipped} clipped), ",
     "{packing.entries.size - shown.size} substituted\n",
     "Samples: {printed} printed, {missed} substituted\n",
@@ -114,6 +117,8 @@ pub fn write(
   }
 
   add_section(edit text, "Shared slots", sharing(packing))
+  reserved = packing.slots.reserved_ranges().map(range => "{range}")
+  if not reserved.is_empty() { add_section(edit text, "Reserved slots", reserved) }
   add_section(edit text, "Substituted, and not in the samples", unprinted)
   add_section(edit text, "The table", sheet(packing, cell))
 
@@ -328,8 +333,6 @@ fn sharing(packing: Packing) -> List<Text> {
 
   lines
 }
-
-fn slot_name(slot: Int) -> Text { "0x{slot.hex(2).upper_ascii()}" }
 
 // Draws the filled slots side by side, each under its number and its first character.
 fn sheet(packing: Packing, cell: Cell) -> List<Text> {

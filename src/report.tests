@@ -3,6 +3,7 @@ import ./glyphs as glyph_set
 import ./helpers { Sketch, Small, grid }
 import ./packing { Request }
 import ./samples
+import ./slots { SlotRange }
 
 const drawn = """
   chars ?   n   U+043F ~   W     x   y   z   !
@@ -133,6 +134,28 @@ test "a fill font's name can't break its line" {
   fills = [Fill { name: "a\nb", font: font.parse("chars ?\n#") }]
   glyph = filling.collect(Map(), fills, cell)['?']
   expect filling_of('?', glyph, fills) == "U+003F ? from a\u{fffd}b"
+}
+
+// The report for a font of one character, in a table of 300 slots.
+fn report_reserving(ranges: [(Size, Size)]) -> Text {
+  cell = Cell { width: 1, height: 1, ascent: 1 }
+  glyphs = glyph_set.collect(font.parse("chars ?\n#"), cell)
+  request = Request {
+    slot_count: 300,
+    reserved: ranges.map(((first, last)) => SlotRange { first, last }),
+    required: Map(),
+    usage: Map(),
+    replacements: ['?'],
+  }
+
+  write(packing.pack(glyphs, request), glyphs, Map(), cell)
+}
+
+test "reserved slots are counted once, and listed in order with neighbors joined" {
+  text = report_reserving([(299, 299), (8, 12), (0, 9), (15, 15), (13, 13), (15, 15), (255, 256)])
+  expect text.starts_with("Slots: 1 of 300 filled, 18 reserved\nCharacters: ")
+  expect text.contains("\n\n== Reserved slots ==\n0x00..0x0D\n0x0F\n0xFF..0x100\n0x12B\n\n")
+  expect text.ends_with("\n== The table ==\n0x0E\nU+003F\n#\n")
 }
 
 test "an empty section says so" {

@@ -8,6 +8,14 @@ pub type SlotCount = Int where 1 <= it <= 65_536
 // Both ends are included.
 pub data SlotRange { first: Size, last: Size }
 
+pub SlotRange is Shown {
+  fn text(self) -> Text {
+    if @first == @last { slot_name(@first) } else { "{slot_name(@first)}..{slot_name(@last)}" }
+  }
+}
+
+pub fn slot_name(slot: Int) -> Text { "0x{slot.hex(2).upper_ascii()}" }
+
 pub type Slots {
   pub readonly pictures: List<Picture?>,
   pub readonly is_reserved: List<Bool>,  // whether each slot is left for the kernel to draw in
@@ -58,6 +66,21 @@ pub fn Slots.new(count: SlotCount, reserved: [SlotRange]) -> Slots {
   }
 
   Slots { pictures: List.filled_by(count, _ => none), is_reserved, homes: Map(), first_free: 0 }
+}
+
+// The reserved slots in order, with neighbors joined.
+pub fn Slots.reserved_ranges(self) -> List<SlotRange> {
+  var ranges = List<SlotRange>()
+  for slot, is_reserved in @is_reserved {
+    if not is_reserved { continue }
+    if ranges.last() is some(range) and range.last + 1 == slot {
+      ranges[ranges.size - 1].last = slot
+    } else {
+      ranges.push(SlotRange { first: slot, last: slot })
+    }
+  }
+
+  ranges
 }
 
 pub fn Slots.find(self, picture: Picture) -> Size? {
