@@ -11,7 +11,7 @@ import ./packing { Request }
 import ./report
 import ./required { Required }
 import ./samples { Usage }
-import ./slots { SlotCount }
+import ./slots { SlotCount, SlotRange }
 import ./source { Mistake }
 
 // Only `save` changes files, and only `run` calls it.
@@ -27,11 +27,13 @@ data Options {
   cell: CellSize = CellSize { width: 8, height: 16 },  // the size of every glyph
   descent: u16?,  // rows below the baseline, if the font shouldn't just be centered
   slots: SlotCount = 256,  // how many glyphs the table has
+  reserved: List<SlotRange>,  // a slot to leave blank and unused, or a range such as 0..31
   required: List<cli.File>,  // a list of characters and the slots that they must have
   replacement: Text?,  // what to show when nothing is like a character, if not U+FFFD or ?
 }
   where descent is none or descent is some(rows) and rows <= cell.height,
-    "--descent is more than the cell's height"
+    "--descent is more than the cell's height",
+    reserved.all(range => range.last < slots), "--reserve names a slot outside the table"
 
 Options is cli.Cli {
   font as "FONT",
@@ -40,6 +42,7 @@ Options is cli.Cli {
   out as "-o --out FOLDER",
   cell as "--cell WxH",
   descent as "--descent ROWS",
+  reserved as "--reserve SLOTS",
   required as "--require FILE",
   replacement as "--replacement CHAR"
 }
@@ -131,6 +134,7 @@ spec fn has_output(outputs: [Output], name: Str, contents: [u8]) -> Bool {
 fn run(options: Options) {
   claim before conversion.convert(_, _, cell, request) {
     request.slot_count == options.slots
+      and request.reserved == options.reserved
       and cell.width == options.cell.width
       and cell.height == options.cell.height
       and (options.descent is none
@@ -182,6 +186,7 @@ fn run(options: Options) {
   fills = load_fills(options.fills)
   request = Request {
     slot_count: options.slots,
+    reserved: options.reserved,
     required: load_required(options.required),
     usage: count_samples(options.samples),
     replacements: choices,

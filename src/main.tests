@@ -343,3 +343,114 @@ test "a fill font that supplies nothing adds only its count and an empty section
     expect_in_report("== From fill fonts ==\nNone.")
   })
 }
+
+const five_chars = """
+  chars ? a b c U+0020
+  ##. .#. #.. .## ...
+  .#. #.# ##. #.. ...
+  .#. ### ##. .## ...
+
+  """
+
+fn with_five_chars(sample: Str, scene: fn()) {
+  with_tool(() => {
+    write_file("font", five_chars)
+    write_file("log", sample)
+    scene()
+  })
+}
+
+const square = "font log --cell 3x3 -o out"
+
+test "a reserved slot is blank, and not even a space is looked up to it" with scenarios {
+  with_five_chars("a b c\n", () => {
+    expect summary_of("{square} --slots 8 --reserve 0") == """
+      Slots: 5 of 8 filled, 1 reserved
+      Characters: 5 shown (0 composed, 0 clipped), 0 substituted
+      Samples: 5 printed, 0 substituted
+
+      """
+    expect read_file_bytes("out/glyphs.bin") is some(table)
+      and table.size == 8 * 3
+      and table[..6] == [0, 0, 0, 0xc0, 0x40, 0x40]
+    expect read_file_bytes("out/lookup.bin") is some(lookup) and lookup.le32(4) == 1
+    expect "? abc".char_list().map(char => listed_slot(char) else -1) == [1, 2, 3, 4, 5]
+    expect read_file("out/font.h") is some(text) and text.contains("\{0x00,0x00,0x00}, /* 0: ")
+    expect_in_report("== Reserved slots ==\n0x00\n")
+  })
+}
+
+test "the slots that aren't reserved go by usage" with scenarios {
+  with_five_chars("cccc bbb a\n", () => {
+    expect summary_of("{square} --slots 6 --reserve 0..2") == """
+      Slots: 3 of 6 filled, 3 reserved
+      Characters: 3 shown (0 composed, 0 clipped), 2 substituted
+      Samples: 10 printed, 3 substituted
+
+      """
+    expect listed_slot('c') == 4 and listed_slot('b') == 5
+  })
+}
+
+test "--reserve may be repeated, and a slot that's named twice counts once" with scenarios {
+  with_five_chars("aab\n", () => {
+    ranges = "--reserve 0x0..0x9 --reserve 8..0xC --reserve 15 --reserve 15"
+    expect summary_of("{square} --slots 16 {ranges}") == """
+      Slots: 2 of 16 filled, 14 reserved
+      Characters: 2 shown (0 composed, 0 clipped), 3 substituted
+      Samples: 3 printed, 1 substituted
+
+      """
+    expect_in_report("== Reserved slots ==\n0x00..0x0C\n0x0F\n")
+  })
+}
+
+test "required characters and the cross go around reserved slots" with scenarios {
+  with_five_chars("──│aaa\n", () => {
+    write_file("font", "{five_chars}\nchars ─ │ ┼\n... .#. .#.\n### .#. ###\n... .#. .#.\n")
+    write_file("pins", "3 b\n")
+    expect summary_of("{square} --slots 6 --require pins --reserve 0 --reserve 5") == """
+      Slots: 4 of 6 filled, 2 reserved
+      Characters: 4 shown (0 composed, 0 clipped), 4 substituted
+      Samples: 6 printed, 3 substituted
+
+      """
+    expect "┼?ba".char_list().map(char => listed_slot(char) else -1) == [1, 2, 3, 4]
+  })
+}
+
+test "filled characters go around reserved slots" with scenarios {
+  with_five_chars("xxxaay\n", () => {
+    write_file("fill", "chars x y\n#.# #.#\n.#. .#.\n#.# #..\n")
+    expect summary_of("{square} --slots 5 --fill fill --reserve 1 --reserve 3") == """
+      Slots: 3 of 5 filled, 2 reserved
+      Characters: 3 shown (0 composed, 0 clipped), 4 substituted
+      Samples: 6 printed, 1 substituted
+      From fill fonts: 1 shown
+
+      """
+  })
+}
+
+test "reserving every slot, or a required one, is refused" with scenarios {
+  with_five_chars("", () => {
+    expect run_command("font --cell 3x3 --slots 4 --reserve 0..3 -o out") == failure(
+      1,
+      "the font lacks the replacement character (U+FFFD \u{fffd} or U+003F ?), "
+        + "or no slot is left for it; name another with --replacement",
+    )
+    expect run_command("{square} --require pins --reserve 1..3")
+      == failure(1, "U+0061 a is required in slot 2, which is reserved")
+    expect outputs().all(file => file is none)
+  })
+}
+
+test "a --reserve that's malformed, backward or outside the table is a wrong option"
+    with scenarios {
+  wrong = each("6..8", "8", "0x10000", "99999999999999999999", "3..1", "-1", "1..", "1,2", "")
+  with_five_chars("", () => {
+    result = run_command("font --cell 3x3 --slots 8 --reserve 0 --reserve {wrong} -o out")
+    expect result.exit_code == 2 and result.stdout == "" and result.stderr.contains("--reserve")
+    expect outputs().all(file => file is none)
+  })
+}

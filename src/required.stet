@@ -1,18 +1,13 @@
 // Reads the list of characters that have to be in particular slots.
+import ./slots
 import ./source { Mistake }
 
 // The slot of each required character.
 pub type Required = Map<Char, Size>
 
 fn read_slot(word: Str, line: Int) -> Size {
-  number = if word.strip_prefix("0x") is some(hex) {
-    hex.parse_digits(16)
-  } else {
-    word.parse_digits(10)
-  }
-
-  if number is some(n) and Size.of(n) is some(slot) { return slot }
-  fail Mistake { line, message: "expected a slot such as 65 or 0x41, but found `{word}`" }
+  slots.parse_slot(word)
+    else fail Mistake { line, message: "expected a slot such as 65 or 0x41, but found `{word}`" }
 }
 
 // Reads one character, or a range such as a..z.

@@ -14,6 +14,22 @@ pub SlotRange is Shown {
   }
 }
 
+pub SlotRange is FromText {
+  misfit = "must be a slot such as 65 or 0x41, or a range such as 0..31 that doesn't run backward"
+
+  fn read(text: Str) -> SlotRange? {
+    (start, end) = text.cut_text("..")
+    range = SlotRange { first: try parse_slot(start), last: try parse_slot(end else start) }
+    if range.first <= range.last { range } else { none }
+  }
+}
+
+// A slot's number is decimal, or hex after 0x.
+pub fn parse_slot(word: Str) -> Size? {
+  if word.strip_prefix("0x") is some(hex) { return Size.of(try hex.parse_digits(16)) }
+  Size.of(try word.parse_digits(10))
+}
+
 pub fn slot_name(slot: Int) -> Text { "0x{slot.hex(2).upper_ascii()}" }
 
 pub type Slots {
@@ -125,3 +141,8 @@ pub fn Slots.award(edit self, picture: Picture) -> Size? {
 
   none
 }
+
+expect SlotRange.read(each("31", "031", "0x1f", "31..0x1F")) == SlotRange { first: 31, last: 31 }
+expect SlotRange.read("0xF8..0xFF") == SlotRange { first: 248, last: 255 }
+expect SlotRange.read(each("", "0x", "1F", "0X1", "+1", "-1", " 1", "1,2", "1-2")) is none
+expect SlotRange.read(each("..", "1..", "..1", "1...2", "1..=2", "1..2..3", "2..1")) is none
