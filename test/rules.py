@@ -186,6 +186,13 @@ def read_report():
     return stand_ins, {int(code, 16): rows.split() for code, rows in clippings}, nudges, parts
 
 
+def read_reserved():
+    report = open("out/report.txt", encoding="utf-8").read()
+    lines = report.partition("\n== Reserved slots ==\n")[2].partition("\n\n")[0].split()
+    ends = [[int(end, 16) for end in line.split("..")] for line in lines]
+    return [slot for span in ends for slot in range(span[0], span[-1] + 1)]
+
+
 def cell_for(font, width, height, descent):
     if descent is not None:
         return Cell(width, height, height - descent)
@@ -194,11 +201,12 @@ def cell_for(font, width, height, descent):
     return Cell(width, height, ascent + (height - ascent - descent) // 2)
 
 
-def check(font, usage, required, width, height, slots, descent=None):
+def check(font, usage, required, width, height, slots, descent=None, reserved=()):
     subprocess.run(
         [os.environ["PROGRAM"], "font.txt", "sample.txt", "--require", "required.txt", "-o", "out"]
         + ["--cell", f"{width}x{height}", "--slots", str(slots)]
-        + ([] if descent is None else ["--descent", str(descent)]),
+        + ([] if descent is None else ["--descent", str(descent)])
+        + [f"--reserve={span[0]}..{span[-1]:#x}" for span in reserved],
         check=True,
     )
     table = read_table(width, height)
@@ -218,6 +226,13 @@ def check(font, usage, required, width, height, slots, descent=None):
     assert max(replacement, *lookup.values()) < slots
     for code, slot in required.items():
         assert lookup[code] == slot and code not in stand_ins, hex(code)
+
+    # A reserved slot is blank and listed. The font is larger than the table, so all others are in use.
+    reserved = {slot for span in reserved for slot in span}
+    assert not any(table[slot] for slot in reserved) and read_reserved() == sorted(reserved)
+    assert {replacement, *lookup.values()} == set(range(slots)) - reserved
+    pictures = {slot: pixels for slot, pixels in enumerate(table) if slot not in reserved}
+    holders = collections.Counter(pictures.values())
 
     for code, (rows, _) in font.items():
         slot = lookup.get(code, replacement)
@@ -244,15 +259,14 @@ def check(font, usage, required, width, height, slots, descent=None):
     for code, uses in usage.items():
         wanted = LACKING.get(code, code)
         demand[glyph(wanted).pixels] += uses
-        assert (wanted in stand_ins) == (glyph(wanted).pixels not in table), hex(code)
+        assert (wanted in stand_ins) == (glyph(wanted).pixels not in holders), hex(code)
     kept_back = {replacement, *required.values()}
-    most_missed = max(uses for pixels, uses in demand.items() if pixels not in table)
-    undeserved = [slot for slot in range(slots) if slot not in kept_back and demand[table[slot]] < most_missed]
+    most_missed = max(uses for pixels, uses in demand.items() if pixels not in holders)
+    undeserved = [slot for slot in pictures if slot not in kept_back and demand[table[slot]] < most_missed]
     assert len(undeserved) <= 1 and set(undeserved) <= {lookup.get(code) for code in ALL_LINES}
 
     # Only required characters may hold one picture in two slots.
-    holders = collections.Counter(table)
-    assert all(holders[table[slot]] == 1 for slot in range(slots) if slot not in required.values())
+    assert all(holders[table[slot]] == 1 for slot in pictures if slot not in required.values())
 
 
 if __name__ == "__main__":
@@ -261,3 +275,7 @@ if __name__ == "__main__":
     check(*inputs, width=6, height=11, slots=128)
     check(*inputs, width=19, height=24, slots=512)
     check(*inputs, width=9, height=14, slots=300, descent=3)
+
+    # The largest table, with all but a few hundred slots reserved by ranges that overlap and are unsorted.
+    spans = [range(first, first + rng.randint(1, 40)) for first in rng.choices(range(0x80, 65_490), k=16_000)]
+    check(*inputs, width=8, height=16, slots=65_536, reserved=[range(0xFFF8, 0x10000), range(2, 32), *spans])
