@@ -10,6 +10,7 @@ import ./packing { Packing, Request }
 import ./picture { Edges, Picture }
 import ./report
 import ./samples { Usage }
+import ./slots { is_in_ranges }
 
 pub data Conversion {
   fitted: Glyphs,
@@ -103,6 +104,26 @@ pub fn convert(font: Font, fills: [Fill], cell: Cell, request: Request) -> Conve
       }
   }
 
+  // Rule 10: a reserved slot is blank, and no code point is looked up to it.
+  claim if succeeds {
+    every slot in 0..request.slot_count {
+      if is_in_ranges(slot, request.reserved) { export.draws(result.glyph_file, slot, cell, none) }
+    }
+  }
+
+  claim if succeeds {
+    every code: u32 { not is_in_ranges(result.slot_for(code), request.reserved) }
+  }
+
+  // Rule 11: if any other slot is empty, every character of the fonts shows its own picture.
+  claim if succeeds {
+    every slot, held in result.packed.slots.pictures {
+      if held is none and not is_in_ranges(slot, request.reserved) {
+        every char, _ in result.fitted { result.prints_as(Int(char), char, cell) }
+      }
+    }
+  }
+
   fitted = filling.collect(font, fills, cell)
   packed = packing.pack(fitted, request)
   glyph_file = export.glyph_table(packed, cell)
@@ -123,8 +144,16 @@ pub fn convert(font: Font, fills: [Fill], cell: Cell, request: Request) -> Conve
     joins_are_touched(made, char, request.usage, cell)
   }
 
-  prove every code: u32 { 0 <= made.slot_for(code) < request.slot_count } by {
-    code_is_in_table(made, code, request.usage, cell)
+  prove every code: u32 {
+    made.packed.slots.pictures.get(made.slot_for(code)) is some(some(_))
+  } by {
+    code_has_filled_slot(made, code, request.usage, cell)
+  }
+
+  prove every char, _ in made.fitted {
+    made.packed.slots.is_full() or made.prints_as(Int(char), char, cell)
+  } by {
+    char_is_shown_unless_full(made, char, request, cell)
   }
 
   made
@@ -182,6 +211,12 @@ proof fn char_is_accounted_for(made: Conversion, char: Char, usage: Usage, cell:
   }
 }
 
+proof fn char_is_shown_unless_full(made: Conversion, char: Char, request: Request, cell: Cell) {
+  require made.fitted.has(char), made.accounts_for(char, request.usage, cell)
+  require packing.is_awarded_by_usage(made.packed, made.fitted, request)
+  claim made.packed.slots.is_full() or made.prints_as(Int(char), char, cell)
+}
+
 proof fn joins_are_touched(made: Conversion, char: Char, usage: Usage, cell: Cell) {
   require is_consistent(made, usage, cell), made.fitted.has(char)
   claim made.prints_touching(char, made.fitted[char].joins, cell)
@@ -192,10 +227,10 @@ proof fn joins_are_touched(made: Conversion, char: Char, usage: Usage, cell: Cel
   held_picture_is_printed(made, char, shown, usage, cell)
 }
 
-proof fn code_is_in_table(made: Conversion, code: u32, usage: Usage, cell: Cell) {
+proof fn code_has_filled_slot(made: Conversion, code: u32, usage: Usage, cell: Cell) {
   require is_consistent(made, usage, cell)
   require Char.of(code) is not none or made.slot_for(code) == made.packed.replacement_slot
-  claim 0 <= made.slot_for(code) < made.packed.slots.pictures.size
+  claim made.packed.slots.pictures.get(made.slot_for(code)) is some(some(_))
 
   if Char.of(code) is some(char) { prove made.slot_for(Int(char)) == made.packed.slot_of(char) }
 }

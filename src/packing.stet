@@ -4,7 +4,7 @@ import ./lookalikes
 import ./picture { Edges, Picture }
 import ./required { Required }
 import ./samples { Usage }
-import ./slots { SlotCount, SlotRange, Slots }
+import ./slots { SlotCount, SlotRange, Slots, is_in_ranges }
 import ./source { label }
 
 pub data Request {
@@ -144,8 +144,8 @@ spec fn is_deserving(picture: Picture, slots: Slots, glyphs: Glyphs, usage: Usag
   }
 }
 
-// Whether no glyph goes without while a slot is empty, or holds a picture that's in less demand and
-// isn't kept back.
+// Whether no glyph goes without while a slot that isn't reserved is empty, or holds a picture
+// that's in less demand and isn't kept back.
 pub spec fn is_awarded_by_usage(packing: Packing, glyphs: Glyphs, request: Request) -> Bool {
   opaque
   slots = packing.slots
@@ -160,6 +160,12 @@ pub spec fn is_awarded_by_usage(packing: Packing, glyphs: Glyphs, request: Reque
 
 pub fn pack(glyphs: Glyphs, request: Request) -> Packing {
   claim if succeeds { result.slots.pictures.size == request.slot_count }
+  claim if succeeds {
+    every slot, is_reserved in result.slots.is_reserved {
+      is_reserved == is_in_ranges(slot, request.reserved)
+    }
+  }
+
   claim if succeeds {
     every char, slot in request.required { result.entries.get(char) == Entry { slot } }
   }

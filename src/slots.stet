@@ -32,6 +32,10 @@ pub fn parse_slot(word: Str) -> Size? {
 
 pub fn slot_name(slot: Int) -> Text { "0x{slot.hex(2).upper_ascii()}" }
 
+pub spec fn is_in_ranges(slot: Int, ranges: [SlotRange]) -> Bool {
+  any range in ranges { range.first <= slot <= range.last }
+}
+
 pub type Slots {
   pub readonly pictures: List<Picture?>,
   pub readonly is_reserved: List<Bool>,  // whether each slot is left for the kernel to draw in
@@ -74,6 +78,7 @@ pub spec fn Slots.extends(self, earlier: Slots) -> Bool {
 pub fn Slots.new(count: SlotCount, reserved: [SlotRange]) -> Slots {
   require reserved.all(range => range.last < count)
   claim result.pictures.size == count
+  claim every slot in 0..count { result.is_reserved[slot] == is_in_ranges(slot, reserved) }
   claim every picture: Picture { not result.has(picture) }
 
   var is_reserved = List.filled(count, false)
