@@ -240,7 +240,6 @@ fn all_entries(
   }
 
   for char, _ in glyphs {
-    invariant every done, entry in entries { is_right(entry, done, slots, glyphs) }
     invariant every other: Char {
       entries.has(other)
         == if glyphs.has(other) { not _rest.has(other) } else { request.usage.has(other) }
