@@ -22,12 +22,18 @@ The first operand is the font, and the others are samples of what the console wi
 | `--cell WxH` | 8x16 | the size of every glyph |
 | `--descent ROWS` | centers the font | how many of the cell's rows are below the baseline |
 | `--slots N` | 256 | the size of the table, up to 65,536 |
+| `--reserve SLOTS` | | a slot or a range to leave for the kernel; repeat it for more |
 | `--fill FONT` | | a font for the characters that those before it lack; repeat it for more fonts |
 | `--require FILE` | | characters that must be in certain slots; repeat it for more lists |
 | `--replacement CHAR` | U+FFFD, or else `?` | what to show when nothing is like a character |
 
 It exits with 1 if an input has a mistake or the table can't hold what it must, with 2 for a wrong
 option or a file that can't be read, and with 3 if it can't write.
+
+**Reserved slots** are for a kernel that draws into some slots, or clears its screen with zeros. Name one
+slot, or a range such as `0..31` or `0xF8..0xFF` that includes both ends. They stay blank, and no code
+point is looked up to them, not even a space. The table keeps its size, and the summary begins with a line
+such as `Slots: 224 of 256 filled, 32 reserved`. Requiring a character in a reserved slot is refused.
 
 ## What it reads
 A font may be grids, BDF or Unifont's .hex. Its content tells which, and not its name.
@@ -74,13 +80,13 @@ VGA text mode with 9-pixel columns only extends slots 0xC0 to 0xDF to the right,
 require your horizontal lines to be there.
 
 ## What it writes
-- **glyphs.bin** has every slot in order, and an empty one is blank. Rows run from the top. Each is
-  padded to whole bytes, with its leftmost pixel in the highest bit.
+- **glyphs.bin** has every slot in order, and an empty or reserved one is blank. Rows run from the top.
+  Each is padded to whole bytes, with its leftmost pixel in the highest bit.
 - **lookup.bin** is 32-bit little-endian words: a count, the replacement's slot, and then that many
   pairs of a code point and its slot, sorted. Show the replacement for any other code point.
 - **font.h** has both tables in C. `font_glyphs[font_slot(code)]` is the bitmap for a code point.
 - **report.txt** lists what was substituted, clipped, nudged, resized, composed, shortened,
-  filled (and from which font) and shared, and draws the table.
+  filled (and from which font) and shared. It lists any reserved slots, and draws the table.
 
 No file is replaced until all four are written. A kill, a crash or a disk fault while they're being put in
 place can still leave some old and some new, so run it again.
@@ -104,12 +110,14 @@ run that isn't refused. The claims are on `convert`, in src/conversion.stet.
   clipped unless it's a line.
 - In the same cell and on the same baseline, adding a fill font never changes the own picture of a
   character that the fonts before it supply (`earlier_glyphs_stay`, in src/filling.stet).
-- No slot is left empty while a glyph goes without one. No picture has a slot while one that's printed
-  more goes without, unless it's required, is the replacement, or is a line that was kept back.
+- A reserved slot is blank, and the lookup leads no code point to it, even one that it leaves to the
+  replacement.
+- No other slot is left empty while a glyph goes without one. No picture has a slot while one that's
+  printed more goes without, unless it's required, is the replacement, or is a line that was kept back.
 
-**Proved** in src/main.stet: the options' cell, descent, slots, fill fonts, required lists and samples
-are the ones used, and what's handed over to be saved is what `convert` made. Nothing is saved by a run
-that's refused, or before every input has passed the check against overwriting.
+**Proved** in src/main.stet: the options' cell, descent, slots, reserved slots, fill fonts, required lists
+and samples are the ones used, and what's handed over to be saved is what `convert` made. Nothing is saved
+by a run that's refused, or before every input has passed the check against overwriting.
 
 **Proved** in src/font.stet: putting a BDF character's bitmap in its box loses no pixel and adds none.
 Reading the bitmap, the box and the offsets from the file is only tested.
@@ -126,11 +134,12 @@ Reading the bitmap, the box and the offsets from the file is only tested.
 - Which lines are kept back, and that none is when a required line can stand in for it.
 - That a run isn't refused when there's room for all that's kept back.
 - All of font.h. test/example.sh compiles it, and compares it with the two binary files.
-- The wording of the report's lines, its counts and its other sections, and that it lists no
-  substitution or clipping that didn't happen.
+- The wording of the report's lines, its counts and its other sections, such as the reserved slots, and
+  that it lists no substitution or clipping that didn't happen.
 - Writing the files, and telling that an input is one of them.
 
-test/rules.py works out the pictures for itself, and checks rules 1 to 6 of NOTES.md from the written
-files, on a font of 65,000 characters. test/fonts.py does so for the formats, overhangs and fill fonts.
-A font of that size takes under a second in any format, and one with all of Unicode takes 7 to 9 seconds
-and 1.2 GB. Memory grows with the boxes, even blank ones: 500 BDF characters of 1000x2000 take 2.9 GB.
+test/rules.py works out the pictures for itself, and checks rules 1 to 6, 10 and 11 of NOTES.md from the
+written files, on a font of 65,000 characters. test/fonts.py does so for the formats, overhangs and fill
+fonts. A font of that size takes under a second in any format, and one with all of Unicode takes 7 to 9
+seconds and 1.2 GB. Memory grows with the boxes, even blank ones: 500 BDF characters of 1000x2000 take
+2.9 GB.
