@@ -92,19 +92,21 @@ No file is replaced until all four are written. A kill, a crash or a disk fault 
 place can still leave some old and some new, so run it again.
 
 ## How far it's checked
-**Proved,** from the parsed inputs to the bytes of glyphs.bin, lookup.bin and report.txt, for every
-run that isn't refused. The claims are on `convert`, in src/conversion.stet.
+**Proved** for every run that isn't refused, from the inputs as they were read to the bytes of glyphs.bin,
+lookup.bin and report.txt. A character's *own picture* is its drawing, fitted to the cell. An *ordinary*
+character is one that isn't for drawing lines. The claims are on `convert`, in src/conversion.stet.
 - The lookup gives each required character its slot, and that slot has its own picture.
 - The table has the number of slots that was asked for. The lookup is sorted, and leads no code point
   outside the table, even one that it leaves to the replacement.
-- A character shows its own picture, bit for bit, whenever that's in the table. Any other character of
-  the font or the samples shows a stand-in that the report names. The rest show the replacement.
+- A character shows its own picture, bit for bit, whenever that's in the table. Any other character that
+  the fonts supply or the samples print shows a stand-in that the report names. The rest show the
+  replacement.
 - An ordinary character's own picture is its drawing and no other ink, centered and on the baseline.
-  It's nudged only if it would overhang, and clipped only if it can't fit. If it's in the table, the
-  report marks each pixel that was clipped.
-- A line-drawing character's own picture is its grid, extended, scaled or repeated. Whatever is shown
-  for it touches every edge that its grid touched. If it's in the table, the report marks each pixel
-  that was outside its box.
+  It's nudged only if it would overhang, and clipped only if that drawing can't fit. If it's in the
+  table, the report marks each pixel that was clipped.
+- A line-drawing character's own picture is its grid, extended, shortened, scaled or repeated. Whatever
+  is shown for it touches every edge that its grid touched. If it's in the table, the report marks each
+  pixel that was outside its box.
 - A character comes from the main font if that draws it or can compose it. A fill font's drawing that
   fits the cell never gives way to a later font's. A filled character is made from one font, and isn't
   clipped unless it's a line.
@@ -112,22 +114,28 @@ run that isn't refused. The claims are on `convert`, in src/conversion.stet.
   character that the fonts before it supply (`earlier_glyphs_stay`, in src/filling.stet).
 - A reserved slot is blank, and the lookup leads no code point to it, even one that it leaves to the
   replacement.
-- No other slot is left empty while a glyph goes without one. No picture has a slot while one that's
-  printed more goes without, unless it's required, is the replacement, or is a line that was kept back.
+- If a slot that isn't reserved is empty, every character that the fonts supply shows its own picture.
+- No picture has a slot while one that's printed more goes without. The exceptions are required
+  characters, the replacement, and lines that are *kept back* to stand in for other lines.
 
-**Proved** in src/main.stet: the options' cell, descent, slots, reserved slots, fill fonts, required lists
-and samples are the ones used, and what's handed over to be saved is what `convert` made. Nothing is saved
-by a run that's refused, or before every input has passed the check against overwriting.
+**Proved** in src/main.stet: the cell, descent, slots and reserved slots that you ask for are the ones used.
+So is whatever was read from your fill fonts, required lists and samples. What's handed over to be saved is
+what `convert` made. Nothing is saved by a run that's refused, or before every input has passed the check
+against overwriting.
 
 **Proved** in src/font.stet: putting a BDF character's bitmap in its box loses no pixel and adds none.
 Reading the bitmap, the box and the offsets from the file is only tested.
 
 **Only tested,** which is where those proofs stop:
-- Reading the command line, the fonts, the samples and the required lists, and so that every format
-  gives the same table. Choosing the replacement.
+- Reading the command line, the fonts, the samples and the required lists. That includes skipping no
+  file, keeping the fill fonts in order, and getting the same table from every format.
+- That identical pictures take just one slot, unless you require them in several, and that no slot holds
+  a picture that no character has.
+- Choosing the replacement.
 - Finding the baseline without `--descent`, and that fill fonts have no say in it.
-- That a letter which a fill font can compose is taken before a later font's.
-- Composing, and reporting the rows that a composed letter lost. The proofs take its drawing as given.
+- That a letter which a fill font can compose is supplied at all, and is taken before a later font's.
+- Composing, and reporting the rows that a composed letter lost. The proofs take its drawing as given,
+  so a composed letter may be clipped, or passed over in a fill font, when a shorter one would have fit.
 - Choosing a stand-in, and the lookalike that a lacking character's uses count for. How far a nudge
   goes. Whether a line is extended, scaled or repeated. Which slot each picture gets, and who wins
   a tie.
