@@ -454,3 +454,46 @@ test "a --reserve that's malformed, backward or outside the table is a wrong opt
     expect outputs().all(file => file is none)
   })
 }
+
+// The rows of the glyph that a character is looked up to, in a cell that's at most 8 wide.
+fn shown_rows(char: Char, height: Int) -> List<u8> {
+  table = read_file_bytes("out/glyphs.bin") else panic("a run that succeeds writes the table")
+  slot = listed_slot(char) else panic("the test names a character that the lookup lists")
+  copy table[slot * height..(slot + 1) * height]
+}
+
+fn shown_ink(char: Char, height: Int) -> Int {
+  shown_rows(char, height).sum(row => Int(row.count_ones()))
+}
+
+const vga_start = "003F:000000003C4242020408080008080000\n2588:{"FF".repeat(16)}\n"
+
+test "VGA's light shade stays light in a small cell" with scenarios {
+  with_tool(() => {
+    write_file("vga.hex", "{vga_start}2591:{"1144".repeat(8)}\n2593:{"DD77".repeat(8)}\n")
+    write_file("log", "██▓░░\n")
+    expect summary_of("vga.hex log --cell 3x5 --slots 8 -o out") == """
+      Slots: 4 of 8 filled
+      Characters: 4 shown (0 composed, 1 clipped), 0 substituted
+      Samples: 5 printed, 0 substituted
+
+      """
+    expect shown_ink('░', 5) == 5 and shown_ink('▓', 5) == 10
+
+    _ = summary_of("vga.hex log --cell 5x8 --slots 8 -o out")
+    expect shown_ink('░', 8) == 12 and shown_ink('▓', 8) == 28
+  })
+}
+
+test "the inverse medium shade is repeated like any other" with scenarios {
+  with_tool(() => {
+    write_file("vga.hex", "{vga_start}2592:{"55AA".repeat(8)}\n1FB90:{"AA55".repeat(8)}\n")
+    expect summary_of("vga.hex --cell 8x8 --slots 8 -o out") == """
+      Slots: 4 of 8 filled
+      Characters: 4 shown (0 composed, 1 clipped), 0 substituted
+      Samples: 0 printed, 0 substituted
+
+      """
+    expect shown_rows('\u{1fb90}', 8) == [0xaa, 0x55, 0xaa, 0x55, 0xaa, 0x55, 0xaa, 0x55]
+  })
+}
