@@ -18,6 +18,8 @@
 10. A reserved slot is blank, and no code point is ever looked up to it, even one that's left to the
     replacement.
 11. No slot that I didn't reserve is left empty while a character that the fonts supply goes without one.
+12. A resized shade is its own pattern repeated, with at most one pixel added for each edge, and still
+    touches every edge that it touched.
 
 ## Other rules that a user would notice
 - An ordinary character is never scaled. Its grid is centered and put on the baseline. Ink that

@@ -2,6 +2,7 @@
 // made to fill the cell. The whole grid of such a character counts as its old cell.
 import ./cell { Cell, Side, centering }
 import ./picture { Picture, Span }
+import ./shades
 
 pub type Kind =
   | stroke  // keeps its thickness, and is extended or shortened at the edges
@@ -31,6 +32,10 @@ pub spec fn is_line(char: Char) -> Bool {
 }
 
 claim every char: Char { (kind_of(char) is not none) == is_line(char) }
+
+claim every char: Char {
+  (kind_of(char) == :shade) == (char is '░' | '▒' | '▓' | '\u{1fb90}')
+}
 
 // Whether position `at` of a grid is drawn on position `to` of the cell, along one axis.
 spec fn reaches(kind: Kind, at: Int, size: Int, to: Int, room: Int) -> Bool {
@@ -80,19 +85,11 @@ spec fn is_spread_up_to(
   }
 }
 
-spec fn is_tiled(picture: Picture, grid: Picture, cell: Cell) -> Bool {
-  grid.width > 0 and grid.height > 0 and every y in 0..cell.height {
-    every x in 0..cell.width {
-      picture.has_ink(x, y) == grid.has_ink(x % grid.width, y % grid.height)
-    }
-  }
-}
-
 // Whether the picture has the grid's ink, extended, scaled or repeated, and no other.
 pub spec fn is_resized(picture: Picture, kind: Kind, grid: Picture, cell: Cell) -> Bool {
   opaque
+  if kind is :shade { return shades.is_repeated(picture, grid, cell) }
   is_spread_up_to(picture, kind, grid, cell, 0, grid.height)
-    or (kind is :shade and is_tiled(picture, grid, cell))
 }
 
 // The positions in the cell that a position in the grid is drawn on, along one axis. Every position
