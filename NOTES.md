@@ -28,6 +28,9 @@
 - The report shows clipping only for characters whose own pictures are in the table.
 - The line-drawing characters are U+2500 to U+259F, U+2320, U+2321, U+239B to U+23BD and U+1FB00 to
   U+1FBAF. Strokes are extended or shortened, blocks and diagonals are scaled, and shades repeat.
+- A shade's pattern starts at the cell's top left corner, unless it would then leave an edge. If so, it
+  takes the shift that isn't solid, leaves the fewest edges and is closest to its grid in darkness, in that
+  order. It gains the middle pixel of each edge that it still leaves.
 - Latin, Greek and Cyrillic letters are composed, if Unicode splits them into a letter and accents
   (so not ø or ł). An accent is the font's combining mark, or else a spacing one such as `^`.
 - In a low cell, a composed letter loses repeated rows, up to a quarter of its height, and then the

@@ -57,6 +57,8 @@ any size. `descent` says how many rows are below the baseline in the grids after
     ... .#.
 
 Draw a box or block character in its whole cell, since the edges of its grid count as the cell's.
+The shades ░, ▒, ▓ and U+1FB90 are resized by repeating their patterns. A block that's only partly shaded,
+such as U+1FB8C, is scaled like any other, so in a smaller cell its shading may turn darker or solid.
 
 **A .hex font** has a line of `CODE:DIGITS` for each character: 16 rows, with a descent of 2, and 8
 pixels wide for every 32 digits.
@@ -107,6 +109,8 @@ character is one that isn't for drawing lines. The claims are on `convert`, in s
 - A line-drawing character's own picture is its grid, extended, shortened, scaled or repeated. Whatever
   is shown for it touches every edge that its grid touched. If it's in the table, the report marks each
   pixel that was outside its box.
+- A shade's own picture is its pattern repeated, with one more pixel for each edge that it would otherwise
+  leave. It starts at the top left corner, if it touches its edges from there.
 - A character comes from the main font if that draws it or can compose it. A fill font's drawing that
   fits the cell never gives way to a later font's. A filled character is made from one font, and isn't
   clipped unless it's a line.
@@ -137,8 +141,8 @@ Reading the bitmap, the box and the offsets from the file is only tested.
 - Composing, and reporting the rows that a composed letter lost. The proofs take its drawing as given,
   so a composed letter may be clipped, or passed over in a fill font, when a shorter one would have fit.
 - Choosing a stand-in, and the lookalike that a lacking character's uses count for. How far a nudge
-  goes. Whether a line is extended, scaled or repeated. Which slot each picture gets, and who wins
-  a tie.
+  goes. Whether a line that isn't a shade is extended or scaled, and how far a shade is shifted. Which
+  slot each picture gets, and who wins a tie.
 - Which lines are kept back, and that none is when a required line can stand in for it.
 - That a run isn't refused when there's room for all that's kept back.
 - All of font.h. test/example.sh compiles it, and compares it with the two binary files.

@@ -13,7 +13,7 @@ pub type Kind =
 pub table kind_of(char: Char) -> Kind? {
   '\u{2571}'..='╳'          => :shape   // diagonals
   '─'..='╿'                 => :stroke  // Box Drawing
-  '░'..='▓'                 => :shade
+  '░'..='▓' or '\u{1fb90}'  => :shade
   '▀'..='▟'                 => :shape   // Block Elements
   '⌠'..='⌡'                 => :stroke  // halves of an integral
   '⎛'..='⎷'                 => :stroke  // pieces of tall brackets
@@ -189,14 +189,5 @@ pub fn resize(kind: Kind, grid: Picture, cell: Cell) -> Picture {
   claim result.edges().includes(grid.edges())
   claim is_resized(result, kind, grid, cell)
 
-  if kind is :shade and grid.height > 0 {
-    tiled = Picture.traced(cell.width, cell.height, (x, y) => {
-      grid.has_ink(x % grid.width, y % grid.height)
-    })
-
-    // A sparse pattern can be cut where it's blank, and then it has to be scaled after all.
-    if tiled.edges().includes(grid.edges()) { return tiled }
-  }
-
-  spread(kind, grid, cell)
+  if kind is :shade { shades.repeat(grid, cell) } else { spread(kind, grid, cell) }
 }

@@ -21,9 +21,9 @@ test "a block keeps its share of the cell, and a thin one doesn't vanish" {
   expect resized('▕', ".......#", 2, 2) == grid(".# .#")
 }
 
-test "a shade is repeated, unless that would take it off an edge" {
+test "a shade is repeated, and is shifted if that would take it off an edge" {
   expect resized('▒', "#. .#", 5, 3) == grid("#.#.# .#.#. #.#.#")
-  expect resized('░', "#... ...#", 2, 2) == grid("#. .#")
+  expect resized('░', "#... ...#", 2, 2) == grid(".# #.")
 }
 
 test "a grid of the cell's own size is left alone" (kind: Kind, sketch: Sketch) {

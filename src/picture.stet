@@ -19,6 +19,15 @@ pub fn Edges.includes(self, other: Edges) -> Bool {
     and (@bottom or not other.bottom)
 }
 
+pub fn Edges.without(self, other: Edges) -> Edges {
+  Edges {
+    left: @left and not other.left,
+    right: @right and not other.right,
+    top: @top and not other.top,
+    bottom: @bottom and not other.bottom,
+  }
+}
+
 pub fn Edges.count(self) -> Int {
   [@left, @right, @top, @bottom].count(is_touched => is_touched)
 }

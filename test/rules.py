@@ -5,11 +5,12 @@ It shares no code with the program. Give it a number of characters to try anothe
 so that the font reaches the box characters that the sample prints.
 """
 import collections, functools, os, random, re, struct, subprocess, sys, unicodedata
+from fractions import Fraction
 
 CHARACTERS = int(sys.argv[1]) if len(sys.argv) > 1 else 65_000
 LINES = range(0x2500, 0x25A0)
 STROKES = {*range(0x2500, 0x2571), *range(0x2574, 0x2580), 0x2320, 0x2321, *range(0x239B, 0x23B8)}
-SHADES = {0x2591, 0x2592, 0x2593}
+SHADES = {0x2591, 0x2592, 0x2593, 0x1FB90}
 ALL_LINES = {*LINES, 0x2320, 0x2321, *range(0x239B, 0x23BE), *range(0x1FB00, 0x1FBB0)}
 ACUTE, DOT_BELOW, CEDILLA = 0x301, 0x323, 0x327
 ACCENTS = {0x300, ACUTE, 0x302, 0x303, 0x308, DOT_BELOW, CEDILLA}
@@ -62,6 +63,28 @@ def aligned(drawing, cell, overhang=frozenset()):
     return Glyph(frozenset(kept.values()), pixels - kept.keys(), (right, down))
 
 
+def repeated(pixels, width, height, cell):
+    """Draws the pattern at every shift, and takes the one that NOTES.md prefers."""
+    places = [(x, y) for x in range(cell.width) for y in range(cell.height)]
+    shifts = [
+        frozenset((x, y) for x, y in places if ((left + x) % width, (top + y) % height) in pixels)
+        for top in range(height)
+        for left in range(width)
+    ]
+
+    def missing(shifted):
+        return edges(pixels, width, height) - edges(shifted, cell.width, cell.height)
+
+    def rank(shifted):
+        darkness = Fraction(len(shifted), len(places)) - Fraction(len(pixels), width * height)
+        return len(shifted) == len(places), len(missing(shifted)), abs(darkness)
+
+    best = min(shifts, key=rank) if missing(shifts[0]) else shifts[0]
+    x, y = cell.width // 2, cell.height // 2
+    middles = {"left": (0, y), "right": (cell.width - 1, y), "top": (x, 0), "bottom": (x, cell.height - 1)}
+    return best | {middles[edge] for edge in missing(best)}
+
+
 def resized(code, rows, cell):
     width, height, pixels = len(rows[0]), len(rows), ink(rows)
 
@@ -72,9 +95,7 @@ def resized(code, rows, cell):
         return range(0 if at == 0 else middle, room if at == size - 1 else middle + 1)
 
     if code in SHADES:
-        tiled = {(x, y) for x in range(cell.width) for y in range(cell.height) if (x % width, y % height) in pixels}
-        if edges(tiled, cell.width, cell.height) >= edges(pixels, width, height):
-            return Glyph(frozenset(tiled), set(), (0, 0))
+        return Glyph(repeated(pixels, width, height, cell), set(), (0, 0))
     spread = {(a, b) for x, y in pixels for a in reach(x, width, cell.width) for b in reach(y, height, cell.height)}
     return Glyph(frozenset(spread), set(), (0, 0))
 
