@@ -497,3 +497,21 @@ test "the inverse medium shade is repeated like any other" with scenarios {
     expect shown_rows('\u{1fb90}', 8) == [0xaa, 0x55, 0xaa, 0x55, 0xaa, 0x55, 0xaa, 0x55]
   })
 }
+
+test "a letter with blank rows under it loses only a quarter of its own" with scenarios {
+  with_tool(() => {
+    write_file(
+      "font",
+      "chars ? ^\n## #\n\nchars o x\n### .#.\n#.# ###\n#.# #.#\n#.# #.#\n### ###\n"
+        + "... ...\n".repeat(3),
+    )
+    expect summary_of("font --cell 3x8 --descent 0 --slots 8 -o out") == """
+      Slots: 4 of 8 filled
+      Characters: 5 shown (1 composed, 0 clipped), 0 substituted
+      Samples: 0 printed, 0 substituted
+
+      """
+    expect listed_slot('ô') == listed_slot('x')
+    expect_in_report("U+00F4 ô = U+006F o + U+005E ^, shortened by 1 row")
+  })
+}
