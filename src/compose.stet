@@ -3,7 +3,7 @@ import unicode
 import ./accents { Accent }
 import ./cell { Cell, centering }
 import ./font { Drawing, Font }
-import ./picture { Picture, Span }
+import ./picture { Bounds, Picture, Span }
 
 pub data Composed {
   drawing: Drawing,
@@ -32,7 +32,7 @@ pub fn compose(char: Char, font: Font, cell: Cell) -> Composed? {
   if base.picture.ink_count() == 0 { return none }
   parts = [letter] + marks.map(mark => mark.source)
   if marks.is_empty() { return Composed { drawing: base, parts, lost_rows: 0 } }
-  Layout { drawing, lost_rows } = best_layout(trimmed(base), marks, cell)
+  Layout { drawing, lost_rows } = best_layout(base, marks, cell)
   Composed { drawing, parts, lost_rows }
 }
 
@@ -105,18 +105,30 @@ fn shortened(letter: Drawing) -> Drawing? {
 
 data Layout { drawing: Drawing, lost_rows: Int }
 
+// Rule 13: a letter may lose a quarter of the rows that its ink spans above the baseline.
+spec fn is_within_quarter(lost_rows: Int, letter: Drawing) -> Bool {
+  every ink: Bounds {
+    if letter.picture.is_bounded_by(ink) {
+      4 * lost_rows <= max(min(ink.rows.end, letter.ascent()) - ink.rows.start, 0)
+    }
+  }
+}
+
 // Chooses the layout that overhangs the cell least. It would rather shorten the letter than let an
 // accent touch it, but only by a quarter, so that a capital seldom comes to look like a small
 // letter.
-fn best_layout(letter: Drawing, marks: [Mark], cell: Cell) -> Layout {
+fn best_layout(base: Drawing, marks: [Mark], cell: Cell) -> Layout {
+  claim is_within_quarter(result.lost_rows, base)
+
+  letter = trimmed(base)
   var heights: List<Drawing> = [letter]
   for _ in 0..letter.ascent() / 4 {
     heights.push(shortened(heights[heights.size - 1]) else break)
   }
 
-  layouts = [1, 0].flat_map(gap => heights.map(base => Layout {
-    drawing: stacked(base, marks, gap),
-    lost_rows: letter.picture.height - base.picture.height,
+  layouts = [1, 0].flat_map(gap => heights.map(short => Layout {
+    drawing: stacked(short, marks, gap),
+    lost_rows: letter.picture.height - short.picture.height,
   }))
 
   layouts.min_by(layout => overhang(layout.drawing, cell))

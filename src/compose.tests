@@ -87,3 +87,57 @@ test "with room to spare, the letter and its accent both stay whole" (
   expect Picture.traced(24, 32, (x, y) => plain.has_ink(x, y) and accented.has_ink(x, y)) == plain
   expect accented.ink_count() == plain.ink_count() + accent.picture().ink_count()
 }
+
+type Few = Int where 0 <= it <= 8
+type Rows = Int where 1 <= it <= 16
+
+// A letter with two stems, and bars between them. Its accents are one pixel wide and fall between
+// the stems, so the left stem shows which of a composed drawing's rows are the letter's.
+data Ladder {
+  height: Rows,
+  bars: Set<Rows>,
+  blank_above: Few,
+  blank_below: Few,
+  descent: Few,
+  accent_height: Small,
+}
+
+fn Ladder.font(self) -> Font {
+  picture = Picture.traced(3, @blank_above + @height + @blank_below, (x, y) => {
+    Rows.of(y - @blank_above + 1) is some(row) and row <= @height and (x != 1 or @bars.has(row))
+  })
+
+  accent = Drawing { picture: Picture.traced(1, @accent_height, (_, _) => true), descent: 0 }
+  var drawings = Map.of("\u{302}\u{306}\u{323}\u{327}".char_list(), mark => (mark, accent))
+  drawings['e'] = Drawing { picture, descent: @descent }
+  drawings
+}
+
+// How many rows its foot is below the baseline, which is negative if it floats.
+fn Ladder.depth(self) -> Int { @descent - @blank_below }
+
+fn Ladder.quarter(self) -> Int { max(@height - max(@depth(), 0), 0) / 4 }
+
+// How many accents a letter has above it, below it and hanging from it.
+table Accented | char: Char | above: Int | below: Int | hanging: Int {
+  hat          | 'ê'        | 1          | 0          | 0
+  dot          | 'ẹ'        | 0          | 1          | 0
+  cedilla      | 'ȩ'        | 0          | 0          | 1
+  hat_and_dot  | 'ệ'        | 1          | 1          | 0
+  breve_too    | 'ḝ'        | 1          | 0          | 1
+}
+
+test "a letter loses at most a quarter of its rows above the baseline, and its foot stays put" (
+  letter: Ladder,
+  accented: Accented,
+  ascent: Rows,
+  descent: Few,
+) {
+  cell = Cell { width: 3, height: ascent + descent, ascent }
+  composed = compose(accented.char, letter.font(), cell) else panic("the font has the parts")
+  picture = composed.drawing.picture
+  stem = List.filled_by(picture.height, y => y).filter(y => picture.has_ink(0, y))
+  expect letter.height - stem.size <= letter.quarter()
+  expect letter.height - stem.size == composed.lost_rows
+  expect stem.last() == composed.drawing.ascent() + letter.depth() - 1
+}
