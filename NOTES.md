@@ -35,8 +35,9 @@
   order. It gains the middle pixel of each edge that it still leaves.
 - Latin, Greek and Cyrillic letters are composed, if Unicode splits them into a letter and accents
   (so not ø or ł). An accent is the font's combining mark, or else a spacing one such as `^`.
-- In a low cell, a composed letter loses repeated rows, up to a quarter of its height, and then the
-  gap under its accent. An i or a j loses its dot. It may come to look like another letter, as Ö like ö.
+- In a low cell, a composed letter loses repeated rows above the baseline, up to its quarter, and then the
+  gap beside its accent. It may come to look like another letter, as Ö like ö.
+- An i or a j loses its dot to an accent above it, and its quarter is measured without the dot.
 - Accents are stacked, and only a horn goes beside its letter. So ď, ť, Ά and ἄ have theirs on top.
 - Samples are counted a code point at a time, as a kernel would look them up, with no normalizing.
   Control characters and terminal escape sequences aren't counted. Bytes that aren't UTF-8 are refused.

@@ -81,13 +81,16 @@ fn without_dot(letter: Drawing) -> Drawing {
   Drawing { picture, descent }
 }
 
+// This is less than the ascent for a letter that floats above the baseline.
+fn rows_above_baseline(letter: Drawing) -> Int { min(letter.picture.height, letter.ascent()) }
+
 // Takes one row out of the longest run of identical rows above the baseline, as a small font does
 // to make room over a capital. Returns none if no row is repeated.
 fn shortened(letter: Drawing) -> Drawing? {
   grid = letter.picture
   var run = 0, longest = 0
   var spare_row: Int? = none
-  for y in 1..min(grid.height, letter.ascent()) {
+  for y in 1..rows_above_baseline(letter) {
     run = if grid.row_text(y) == grid.row_text(y - 1) { run + 1 } else { 0 }
     if run > longest {
       longest = run
@@ -122,7 +125,7 @@ fn best_layout(base: Drawing, marks: [Mark], cell: Cell) -> Layout {
 
   letter = trimmed(base)
   var heights: List<Drawing> = [letter]
-  for _ in 0..letter.ascent() / 4 {
+  for _ in 0..rows_above_baseline(letter) / 4 {
     heights.push(shortened(heights[heights.size - 1]) else break)
   }
 
