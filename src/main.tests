@@ -515,3 +515,41 @@ test "a letter with blank rows under it loses only a quarter of its own" with sc
     expect_in_report("U+00F4 ô = U+006F o + U+005E ^, shortened by 1 row")
   })
 }
+
+const c_and_cedilla =
+  "chars C\n.###.\n#...#\n#....\n#....\n#....\n#...#\n.###.\n\n" + "chars U+0327\n..#\n##.\n"
+
+const low_cell = "--cell 6x8 --descent 1 --slots 8 -o out"
+
+test "a letter is shortened so that its cedilla can be nudged in" with scenarios {
+  with_tool(() => {
+    write_file("font", "{question_mark}\n{c_and_cedilla}")
+    write_file("log", "Ç\n")
+    expect summary_of("font log {low_cell}") == """
+      Slots: 4 of 8 filled
+      Characters: 4 shown (1 composed, 0 clipped), 0 substituted
+      Samples: 1 printed, 0 substituted
+
+      """
+    expect shown_rows('Ç', 8) == [0x70, 0x88, 0x80, 0x80, 0x88, 0x70, 0x10, 0x60]
+    expect_in_report("U+00C7 Ç = U+0043 C + U+0327, shortened by 1 row")
+    expect_in_report("U+00C7 Ç moved 1 up")
+  })
+}
+
+test "a fill font's letter is shortened, and not passed over" with scenarios {
+  with_tool(() => {
+    write_file("font", question_mark)
+    write_file("fill", c_and_cedilla)
+    write_file("pins", "0 Ç\n")
+    write_file("log", "Ç\n")
+    expect summary_of("font log --fill fill --require pins {low_cell}") == """
+      Slots: 4 of 8 filled
+      Characters: 4 shown (1 composed, 0 clipped), 0 substituted
+      Samples: 1 printed, 0 substituted
+      From fill fonts: 3 shown
+
+      """
+    expect listed_slot('Ç') == 0
+  })
+}
