@@ -21,7 +21,7 @@
 12. A resized shade is its own pattern repeated, with at most one pixel added for each edge, and still
     touches every edge that it touched.
 13. A composed letter never loses more than its quarter: a quarter of the rows that its ink spans above
-    the baseline, rounded down.
+    the baseline, rounded down. It's never clipped or passed over when a shortening within that would fit.
 
 ## Other rules that a user would notice
 - An ordinary character is never scaled. Its grid is centered and put on the baseline. Ink that

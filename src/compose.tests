@@ -141,3 +141,61 @@ test "a letter loses at most a quarter of its rows above the baseline, and its f
   expect letter.height - stem.size == composed.lost_rows
   expect stem.last() == composed.drawing.ascent() + letter.depth() - 1
 }
+
+// What's been done to make room for a letter's accents.
+data Squeeze { lost_rows: Int, gap: Int }
+
+// How far the letter and its accents reach above and below the baseline.
+fn Ladder.reach(self, accented: Accented, squeeze: Squeeze) -> (Int, Int) {
+  apart = @accent_height + squeeze.gap
+  ascent = @height - @depth() - squeeze.lost_rows + accented.above * apart
+  (ascent, @depth() + accented.below * apart + accented.hanging * @accent_height)
+}
+
+// Works out from the sizes alone what NOTES.md says is done to the letter.
+fn modeled_squeeze(letter: Ladder, accented: Accented, cell: Cell) -> Squeeze {
+  is_bar = List.filled_by(letter.height, y => Rows.of(y + 1) is some(row) and letter.bars.has(row))
+  var repeats = 0
+  for y in 1..letter.height - max(letter.depth(), 0) {
+    if is_bar[y] == is_bar[y - 1] { repeats += 1 }
+  }
+
+  choices = min(repeats, letter.quarter()) + 1
+  squeezes =
+    List.filled_by(2 * choices, at => Squeeze { lost_rows: at % choices, gap: 1 - at / choices })
+  whole = squeezes.filter(squeeze => {
+    (ascent, descent) = letter.reach(accented, squeeze)
+    cell.width >= 3 and ascent + descent <= cell.height
+  })
+
+  least_overhang = squeezes.min_by(squeeze => {
+    (ascent, descent) = letter.reach(accented, squeeze)
+    max(ascent - cell.ascent, 0) + max(descent - (cell.height - cell.ascent), 0)
+  }) else panic("there's a squeeze for each gap")
+
+  if whole.has(least_overhang) { least_overhang } else { whole.first() else least_overhang }
+}
+
+test "in every cell, a letter is whole if a shortening would fit, and loses no more than it must" (
+  letter: Ladder,
+  accented: Accented,
+  descent: Few,
+) {
+  drawings = letter.font()
+  for height in 1..=letter.height + 2 * (letter.accent_height + 1) {
+    for width in [2, 3] {
+      cell = Cell { width, height, ascent: height - descent }
+      composed = compose(accented.char, drawings, cell) else panic("the font has the parts")
+      squeeze = modeled_squeeze(letter, accented, cell)
+      expect composed.lost_rows == squeeze.lost_rows
+      expect (composed.drawing.ascent(), composed.drawing.descent)
+        == letter.reach(accented, squeeze)
+    }
+  }
+}
+
+test "a letter that Unicode gives as another, with no accent, is shortened only to save its ink" {
+  tall = "chars K\n#.#\n#.#\n##.\n#.#\n#.#"
+  expect shown('\u{212a}', 4, 1, extra: tall) == grid(".#.#. .#.#. .##.. .#.#. .#.#.")
+  expect shown('\u{212a}', 4, 0, extra: tall) == grid(".#.#. .##.. .#.#. .#.#.")
+}
