@@ -37,6 +37,11 @@
   (so not ø or ł). An accent is the font's combining mark, or else a spacing one such as `^`.
 - In a low cell, a composed letter loses repeated rows above the baseline, up to its quarter, and then the
   gap beside its accent. It may come to look like another letter, as Ö like ö.
+- A composed letter is first shortened to overhang as little as it can. If it would still be clipped, it
+  keeps the gap and loses the fewest rows that let it be nudged in whole, or else loses the gap and the
+  fewest rows. If neither fits, it's clipped as it was.
+- A letter that Unicode gives as another with no accent, such as the kelvin sign, counts as composed. It's
+  shortened only if that saves it from being clipped.
 - An i or a j loses its dot to an accent above it, and its quarter is measured without the dot.
 - Accents are stacked, and only a horn goes beside its letter. So ď, ť, Ά and ἄ have theirs on top.
 - Samples are counted a code point at a time, as a kernel would look them up, with no normalizing.

@@ -1,9 +1,10 @@
 // Draws an accented letter that the font lacks, from a letter and accents that it has.
 import unicode
 import ./accents { Accent }
+import ./align
 import ./cell { Cell, centering }
 import ./font { Drawing, Font }
-import ./picture { Bounds, Picture, Span }
+import ./picture { Picture, Span }
 
 pub data Composed {
   drawing: Drawing,
@@ -31,7 +32,6 @@ pub fn compose(char: Char, font: Font, cell: Cell) -> Composed? {
 
   if base.picture.ink_count() == 0 { return none }
   parts = [letter] + marks.map(mark => mark.source)
-  if marks.is_empty() { return Composed { drawing: base, parts, lost_rows: 0 } }
   Layout { drawing, lost_rows } = best_layout(base, marks, cell)
   Composed { drawing, parts, lost_rows }
 }
@@ -63,6 +63,11 @@ fn find_mark(accent: Accent, font: Font) -> Mark? {
 
 // Drops the blank rows at the top and the bottom, and leaves the ink where it was.
 fn trimmed(drawing: Drawing) -> Drawing {
+  claim if drawing.picture.ink_bounds() is some(ink) {
+    result.picture.height == ink.rows.size()
+      and result.ascent() == drawing.ascent() - ink.rows.start
+  }
+
   grid = drawing.picture
   ink = grid.ink_bounds() else return drawing
   Drawing {
@@ -87,6 +92,8 @@ fn rows_above_baseline(letter: Drawing) -> Int { min(letter.picture.height, lett
 // Takes one row out of the longest run of identical rows above the baseline, as a small font does
 // to make room over a capital. Returns none if no row is repeated.
 fn shortened(letter: Drawing) -> Drawing? {
+  claim if result is some(short) { short.picture.height == letter.picture.height - 1 }
+
   grid = letter.picture
   var run = 0, longest = 0
   var spare_row: Int? = none
@@ -110,32 +117,49 @@ data Layout { drawing: Drawing, lost_rows: Int }
 
 // Rule 13: a letter may lose a quarter of the rows that its ink spans above the baseline.
 spec fn is_within_quarter(lost_rows: Int, letter: Drawing) -> Bool {
-  every ink: Bounds {
-    if letter.picture.is_bounded_by(ink) {
-      4 * lost_rows <= max(min(ink.rows.end, letter.ascent()) - ink.rows.start, 0)
-    }
-  }
+  ink = letter.picture.ink_bounds() else return true
+  4 * lost_rows <= max(min(ink.rows.end, letter.ascent()) - ink.rows.start, 0)
 }
 
-// Chooses the layout that overhangs the cell least. It would rather shorten the letter than let an
+// Lists the ways to lay out a letter, best first. It's better to shorten the letter than to let an
 // accent touch it, but only by a quarter, so that a capital seldom comes to look like a small
 // letter.
-fn best_layout(base: Drawing, marks: [Mark], cell: Cell) -> Layout {
-  claim is_within_quarter(result.lost_rows, base)
+fn all_layouts(base: Drawing, marks: [Mark]) -> List<Layout> {
+  claim every layout in result { is_within_quarter(layout.lost_rows, base) }
 
   letter = trimmed(base)
   var heights: List<Drawing> = [letter]
-  for _ in 0..rows_above_baseline(letter) / 4 {
+  for lost_rows in 0..rows_above_baseline(letter) / 4 {
+    invariant every short in heights { letter.picture.height - short.picture.height <= lost_rows }
+
     heights.push(shortened(heights[heights.size - 1]) else break)
   }
 
-  layouts = [1, 0].flat_map(gap => heights.map(short => Layout {
+  [1, 0].flat_map(gap => heights.map(short => Layout {
     drawing: stacked(short, marks, gap),
     lost_rows: letter.picture.height - short.picture.height,
   }))
+}
 
-  layouts.min_by(layout => overhang(layout.drawing, cell))
+// Chooses the layout that overhangs the cell least, so that the letter stays on the baseline if it
+// can. If that one would be clipped, the first that can be nudged in whole is better.
+fn best_layout(base: Drawing, marks: [Mark], cell: Cell) -> Layout {
+  claim is_within_quarter(result.lost_rows, base)
+  claim align.fits_somewhere(result.drawing.picture, cell)
+    or every layout in all_layouts(base, marks) {
+      not align.fits_somewhere(layout.drawing.picture, cell)
+    }
+
+  // With no accent to make room for, only clipping is a reason to change the letter.
+  as_drawn = Layout { drawing: base, lost_rows: 0 }
+  if marks.is_empty() and align.can_fit(base, cell) { return as_drawn }
+
+  layouts = all_layouts(base, marks)
+  least_overhang = layouts.min_by(layout => overhang(layout.drawing, cell))
     else panic("there's a layout for each gap")
+  usual = if marks.is_empty() { as_drawn } else { least_overhang }
+  if align.can_fit(usual.drawing, cell) { return usual }
+  layouts.first_where(layout => align.can_fit(layout.drawing, cell)) else usual
 }
 
 fn overhang(drawing: Drawing, cell: Cell) -> Int {
