@@ -553,3 +553,23 @@ test "a fill font's letter is shortened, and not passed over" with scenarios {
     expect listed_slot('Ç') == 0
   })
 }
+
+test "a block with no slot shows the block or shade that's most like it" with scenarios {
+  with_tool(() => {
+    write_file(
+      "font",
+      "chars ? █ ░ ▉ ▏\n..###... ######## #...#... #######. #.......\n"
+        + "...#.... ######## ..#...#. #######. #.......\n",
+    )
+    write_file("log", "██▉░░░▏\n")
+    expect summary_of("font log --cell 8x2 --slots 3 -o out") == """
+      Slots: 3 of 3 filled
+      Characters: 3 shown (0 composed, 0 clipped), 2 substituted
+      Samples: 7 printed, 2 substituted
+
+      """
+    expect shown_rows('▉', 2) == [0xff, 0xff] and shown_rows('▏', 2) == [0x88, 0x22]
+    expect_in_report("U+2589 ▉ -> U+2588 █ (no slot, printed 1 time)")
+    expect_in_report("U+258F ▏ -> U+2591 ░ (no slot, printed 1 time)")
+  })
+}
