@@ -1,6 +1,7 @@
+import random
 import ./cell { Cell }
 import ./filling { Fill }
-import ./font
+import ./font { Drawing }
 import ./glyphs as glyph_set
 import ./required as required_list
 import ./samples
@@ -345,5 +346,78 @@ test "with reserved slots too, the table is the one that the notes describe" (
     expect pack(mixed, request) fails Refusal.no_room_for_line(_)
   } else {
     expect pack(mixed, request) fails Refusal.no_replacement(_)
+  }
+}
+
+type Family = stroke | diagonal | block | shade
+
+// In order of code point. None of these has a lookalike among the others.
+table Line | char: Char  | family: Family {
+  across   | '─'         | :stroke
+  cross    | '┼'         | :stroke
+  slant    | '\u{2571}'  | :diagonal
+  lower    | '▄'         | :block
+  left     | '▌'         | :block
+  light    | '░'         | :shade
+  quadrant | '▛'         | :block
+  sextant  | '\u{1fb00}' | :block
+  inverse  | '\u{1fb90}' | :shade
+  diamond  | '\u{1fbae}' | :diagonal
+}
+
+// Chooses among the lines in the table as NOTES.md says, or returns none for the replacement.
+fn modeled_stand_in(lacking: Line, pictures: [Picture]) -> Line? {
+  own = pictures[Int(lacking)]
+  differences = pictures.map(picture => picture.difference(own))
+  touching =
+    Line.all.filter(line => line != lacking and pictures[Int(line)].edges().includes(own.edges()))
+  usual_order = touching.sorted_by(
+    line => (
+      (line.family == :stroke) != (lacking.family == :stroke),
+      pictures[Int(line)].edges().count(),
+      differences[Int(line)],
+    )
+  )
+
+  if lacking.family is :block {
+    areas = usual_order.filter(line => line.family is :block | :shade)
+    if areas.min_by(line => differences[Int(line)]) is some(closest) { return closest }
+  }
+
+  if own.edges().count() == 0 { none } else { usual_order.first() }
+}
+
+test "a block takes the closest block or shade, and other lines the fewest edges" (seed: u64) {
+  var rng = random.new(seed)
+  var pictures = List<Picture>()
+  for line in Line.all {
+    darkness = if line is :cross { 8 } else { rng.below(8) }
+    var picture = Picture.blank(4, 4)
+    for at in 0..16 {
+      if rng.below(8) < darkness { picture.add_ink(at % 4, at / 4) }
+    }
+
+    pictures.push(picture)
+  }
+
+  var drawings = font.parse("chars ?\n#####")
+  for line in Line.all {
+    drawings[line.char] = Drawing { picture: pictures[Int(line)], descent: 0 }
+  }
+
+  glyphs = glyph_set.collect(drawings, Cell { width: 4, height: 4, ascent: 4 })
+
+  // Each line goes without in turn, apart from the cross, which touches every edge.
+  for lacking in Line.all.filter(line => line is not :cross) {
+    var required = Map<Char, Size>()
+    for char in glyphs.keys().filter(char => char != lacking.char) {
+      required[char] = required.size
+    }
+
+    if required.any((char, _) => glyphs[char].picture == pictures[Int(lacking)]) { continue }
+
+    request = Request { slot_count: 10, required, usage: Map(), replacements: ['?'] }
+    expect pack(glyphs, request).entries[lacking.char].stand_in
+      == (modeled_stand_in(lacking, pictures)?.char else '?')
   }
 }
