@@ -30,6 +30,7 @@
 - The report shows clipping only for characters whose own pictures are in the table.
 - The line-drawing characters are U+2500 to U+259F, U+2320, U+2321, U+239B to U+23BD and U+1FB00 to
   U+1FBAF. Strokes are extended or shortened, blocks and diagonals are scaled, and shades repeat.
+  The diagonals are U+2571 to U+2573 and U+1FBA0 to U+1FBAF. Side lines and scan lines count as blocks.
 - A shade's pattern starts at the cell's top left corner, unless it would then leave an edge. If so, it
   takes the shift that isn't solid, leaves the fewest edges and is closest to its grid in darkness, in that
   order. It gains the middle pixel of each edge that it still leaves.
@@ -59,6 +60,10 @@
   a range. In font.h's comments they're "empty", like any slot with no picture.
 - A character with no slot shows the first of these that has one: a lookalike (ế as ê and then e, ╔ as
   ┌), the other case, for a line the closest line that touches its edges, and last the replacement.
+- For a block, the closest line is the block or shade that differs in the fewest pixels. Ties, other lines
+  and a block that none of those serves go by kind (a stroke for a stroke, and any other line for the
+  rest), then fewer edges, and then fewer pixels. A line that touches no edge has no closest line, unless
+  it's a block and a block or shade is in the table.
 - Rule 4 covers a line with no slot too, even a fill font's. So a slot is kept back for a line that can
   stand in for the others (usually just `┼`), and a table with no room for that is refused.
 - No slot is kept back for a line if a required line touches its edges. One is kept even if the

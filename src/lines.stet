@@ -5,20 +5,22 @@ import ./picture { Picture, Span }
 import ./shades
 
 pub type Kind =
-  | stroke  // keeps its thickness, and is extended or shortened at the edges
-  | shape   // is scaled, so that half a block is still half of the cell
-  | shade   // is repeated, since scaling would spoil its pattern
+  | stroke    // keeps its thickness, and is extended or shortened at the edges
+  | block     // is scaled, so that half a block is still half of the cell
+  | diagonal  // is scaled too, but is a thin line and not an area
+  | shade     // is repeated, since scaling would spoil its pattern
 
 // Returns none for a character that isn't for drawing lines.
 pub table kind_of(char: Char) -> Kind? {
-  '\u{2571}'..='╳'          => :shape   // diagonals
+  '\u{2571}'..='╳'          => :diagonal
   '─'..='╿'                 => :stroke  // Box Drawing
   '░'..='▓' or '\u{1fb90}'  => :shade
-  '▀'..='▟'                 => :shape   // Block Elements
-  '⌠'..='⌡'                 => :stroke  // halves of an integral
-  '⎛'..='⎷'                 => :stroke  // pieces of tall brackets
-  '⎸'..='⎽'                 => :shape   // side lines and scan lines
-  '\u{1fb00}'..='\u{1fbaf}' => :shape   // the blocks and lines of Symbols for Legacy Computing
+  '▀'..='▟'                 => :block     // Block Elements
+  '⌠'..='⌡'                 => :stroke    // halves of an integral
+  '⎛'..='⎷'                 => :stroke    // pieces of tall brackets
+  '⎸'..='⎽'                 => :block     // side lines and scan lines
+  '\u{1fb00}'..='\u{1fb9f}' => :block     // the blocks of Symbols for Legacy Computing
+  '\u{1fba0}'..='\u{1fbaf}' => :diagonal  // and its lines
   else                      => none
 }
 

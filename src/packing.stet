@@ -431,7 +431,11 @@ fn entry_for(char: Char, slots: Slots, glyphs: Glyphs, lines: [Char], replacemen
   if glyphs.get(char) is some(own) {
     if slots.find(own.picture) is some(slot) { return Entry { slot } }
     joins = own.joins
-    if joins.count() > 0 { stand_ins += most_like(own, lines, glyphs) }
+    if joins.count() > 0 {
+      stand_ins += most_like(own, lines, glyphs)
+    } else if own.line_kind() == :block {
+      stand_ins += most_like(own, lines.filter(line => is_area(glyphs[line])), glyphs)
+    }
   }
 
   for stand_in in stand_ins + [replacement] {
@@ -443,15 +447,24 @@ fn entry_for(char: Char, slots: Slots, glyphs: Glyphs, lines: [Char], replacemen
   fail Refusal.no_room_for_line(char)
 }
 
-// Prefers a stroke for a stroke and a block for a block, then fewer edges, then closer pixels, and
+fn is_area(glyph: Glyph) -> Bool { glyph.line_kind() is some(:block | :shade) }
+
+// For a block, the blocks and shades come first, by closer pixels. Apart from that, it prefers a
+// stroke for a stroke and any other line for the rest, then fewer edges, then closer pixels, and
 // then the earlier font.
 fn most_like(glyph: Glyph, lines: [Char], glyphs: Glyphs) -> List<Char> {
   ranks = lines.map(char => {
     other = glyphs[char]
     is_unlike = (other.line_kind() == :stroke) != (glyph.line_kind() == :stroke)
     difference = other.picture.difference(glyph.picture)
-    (is_unlike, other.picture.edges().count(), difference, other.origin, char)
+    for_block = if glyph.line_kind() == :block and is_area(other) {
+      (0, difference)
+    } else {
+      (1, 0)
+    }
+
+    (for_block, is_unlike, other.picture.edges().count(), difference, other.origin, char)
   })
 
-  ranks.sorted().map(rank => rank.4)
+  ranks.sorted().map(rank => rank.5)
 }
