@@ -573,3 +573,21 @@ test "a block with no slot shows the block or shade that's most like it" with sc
     expect_in_report("U+258F ▏ -> U+2591 ░ (no slot, printed 1 time)")
   })
 }
+
+test "Greek mu counts for the micro sign, and is shown as it" with scenarios {
+  with_tool(() => {
+    write_file("font", "chars ? u U+00B5\n## #.# #.#\n.# ### ###\n.. ... #..\n")
+    write_file("log", "\u{3bc}\u{3bc}\u{b5}uu\n")
+    expect summary_of("font log --cell 3x3 --slots 2 -o out") == """
+      Slots: 2 of 2 filled
+      Characters: 2 shown (0 composed, 0 clipped), 2 substituted
+      Samples: 5 printed, 4 substituted
+
+      """
+    expect shown_rows('\u{3bc}', 3) == [0xa0, 0xe0, 0x80]
+    expect_in_report("U+03BC \u{3bc} -> U+00B5 \u{b5} (not in the font, printed 2 times)")
+
+    _ = summary_of("font log --cell 3x3 --slots 3 -o out")
+    expect listed_slot('\u{3bc}') == listed_slot('\u{b5}')
+  })
+}
