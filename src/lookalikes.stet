@@ -131,3 +131,11 @@ expect of('╔') == ['┌', '+'] and of('²') == ['2'] and of('\u{201c}') == ['"
 expect of('ё').first_items(2) == ['е', 'e']
 expect of(each('\u{a0}', '\u{200b}', '\u{feff}')) == [' ']
 expect of(each('≠', '½', '한', '☃')).is_empty()
+
+test "another form of the same character always comes before one that only looks like it" {
+  for code in u32(0)..0x20000 {
+    char = Char.of(code) else continue
+    plain = unicode.nfkc("{char}")
+    expect of(char) == of(char).sorted_by(similar => unicode.nfkc("{similar}") != plain)
+  }
+}
