@@ -58,8 +58,9 @@
 - A space needs a slot like any other character, although the reserved ones are blank.
 - With `--reserve`, the report lists the reserved slots in order and in hex, with neighbors joined into
   a range. In font.h's comments they're "empty", like any slot with no picture.
-- A character with no slot shows the first of these that has one: a lookalike (ế as ê and then e, ╔ as
-  ┌), the other case, for a line the closest line that touches its edges, and last the replacement.
+- A character with no slot shows the first of these that has one: a lookalike (ế as ê and then e, μ as
+  µ and then u, ╔ as ┌), the other case, for a line the closest line that touches its edges, and last the
+  replacement.
 - For a block, the closest line is the block or shade that differs in the fewest pixels. Ties, other lines
   and a block that none of those serves go by kind (a stroke for a stroke, and any other line for the
   rest), then fewer edges, and then fewer pixels. A line that touches no edge has no closest line, unless

@@ -2,7 +2,8 @@
 import unicode
 
 // Each row has a character, and then those that it can stand in for. Likenesses that Unicode
-// records itself, such as é to e or ² to 2, aren't repeated here.
+// records itself, such as é to e or ² to 2, aren't repeated here. A character that's in two rows
+// prefers the earlier one.
 const families: List<(Char, Text)> = [
   // Punctuation and symbols
   ('\'', "\u{2018}\u{2019}\u{201b}\u{2032}\u{b4}\u{2b9}\u{2bb}\u{2bc}"),
@@ -58,11 +59,11 @@ const families: List<(Char, Text)> = [
   ('p', "ρр"),
   ('s', "ѕ"),
   ('t', "ŧ"),
+  ('µ', "μ"),
   ('u', "μ"),
   ('x', "×✗✘χх"),
   ('y', "у"),
   ('ß', "β"),
-  ('µ', "μ"),
 
   // Heavy, double, dashed and rounded lines have a light form, and that has one in ASCII.
   ('─', "━┄┅┈┉╌╍═╴╶╸╺╼╾"),
