@@ -1,8 +1,10 @@
 # Notes
 
 ## Open questions
-- **What if a required character's slot is also reserved?** Rules 1 and 10 can't both hold in that table,
-  so the run is refused with exit 1, as it is for a required slot past the last. That goes for a space too.
+- **Should a shade or a diagonal with no slot also take the closest block or shade?** That was asked only
+  for blocks, so these two still prefer the line that touches the fewest edges.
+- **Should a fill font compose from a letter that's too tall, if shortening would make it fit?** It
+  doesn't, since a letter that's passed over is treated as if its font lacked it. The main font does.
 
 ## Rules that must always hold
 1. A character that I require is in the slot that I gave it, with its own picture.
@@ -55,7 +57,8 @@
   back, the replacement, and then the rest by usage. Ties and spare slots go to the main font, and then
   to each fill font in turn. Within a font they go to drawn characters, then composed ones, then clipped
   or unprintable ones, each in order of code point.
-- A space needs a slot like any other character, although the reserved ones are blank.
+- A space needs a slot like any other character, although the reserved ones are blank. Requiring it or
+  any other character in a reserved slot is refused with exit 1.
 - With `--reserve`, the report lists the reserved slots in order and in hex, with neighbors joined into
   a range. In font.h's comments they're "empty", like any slot with no picture.
 - A character with no slot shows the first of these that has one: a lookalike (ế as ê and then e, μ as

@@ -591,3 +591,12 @@ test "Greek mu counts for the micro sign, and is shown as it" with scenarios {
     expect listed_slot('\u{3bc}') == listed_slot('\u{b5}')
   })
 }
+
+test "the replacement can't be required in a reserved slot either" with scenarios {
+  with_tool(() => {
+    write_file("font", question_mark)
+    write_file("pins", "1 ?\n")
+    expect run_command("font --cell 6x8 --slots 8 --reserve 0..1 --require pins -o out")
+      == failure(1, "U+003F ? is required in slot 1, which is reserved")
+  })
+}
