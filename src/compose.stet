@@ -32,6 +32,10 @@ pub fn compose(char: Char, font: Font, cell: Cell) -> Composed? {
 
   if base.picture.ink_count() == 0 { return none }
   parts = [letter] + marks.map(mark => mark.source)
+  if marks.is_empty() and not is_barely_too_tall(trimmed(base), cell) {
+    return Composed { drawing: base, parts, lost_rows: 0 }
+  }
+
   Layout { drawing, lost_rows } = best_layout(base, marks, cell)
   Composed { drawing, parts, lost_rows }
 }
@@ -89,6 +93,14 @@ fn without_dot(letter: Drawing) -> Drawing {
 // This is less than the ascent for a letter that floats above the baseline.
 fn rows_above_baseline(letter: Drawing) -> Int { min(letter.picture.height, letter.ascent()) }
 
+// The most rows that a trimmed letter may lose.
+fn quarter(letter: Drawing) -> Int { rows_above_baseline(letter) / 4 }
+
+// Whether a trimmed letter is taller than the cell, but by no more than it may lose.
+fn is_barely_too_tall(letter: Drawing, cell: Cell) -> Bool {
+  0 < letter.picture.height - cell.height <= quarter(letter)
+}
+
 // Takes one row out of the longest run of identical rows above the baseline, as a small font does
 // to make room over a capital. Returns none if no row is repeated.
 fn shortened(letter: Drawing) -> Drawing? {
@@ -129,7 +141,7 @@ fn all_layouts(base: Drawing, marks: [Mark]) -> List<Layout> {
 
   letter = trimmed(base)
   var heights: List<Drawing> = [letter]
-  for lost_rows in 0..rows_above_baseline(letter) / 4 {
+  for lost_rows in 0..quarter(letter) {
     invariant every short in heights { letter.picture.height - short.picture.height <= lost_rows }
 
     heights.push(shortened(heights[heights.size - 1]) else break)
@@ -142,7 +154,8 @@ fn all_layouts(base: Drawing, marks: [Mark]) -> List<Layout> {
 }
 
 // Chooses the layout that overhangs the cell least, so that the letter stays on the baseline if it
-// can. If that one would be clipped, the first that can be nudged in whole is better.
+// can. A letter with no accent stays as it's drawn. But if that would be clipped, the first layout
+// that can be nudged in whole is better.
 fn best_layout(base: Drawing, marks: [Mark], cell: Cell) -> Layout {
   claim is_within_quarter(result.lost_rows, base)
   claim align.fits_somewhere(result.drawing.picture, cell)
@@ -150,14 +163,10 @@ fn best_layout(base: Drawing, marks: [Mark], cell: Cell) -> Layout {
       not align.fits_somewhere(layout.drawing.picture, cell)
     }
 
-  // With no accent to make room for, only clipping is a reason to change the letter.
-  as_drawn = Layout { drawing: base, lost_rows: 0 }
-  if marks.is_empty() and align.can_fit(base, cell) { return as_drawn }
-
   layouts = all_layouts(base, marks)
   least_overhang = layouts.min_by(layout => overhang(layout.drawing, cell))
     else panic("there's a layout for each gap")
-  usual = if marks.is_empty() { as_drawn } else { least_overhang }
+  usual = if marks.is_empty() { Layout { drawing: base, lost_rows: 0 } } else { least_overhang }
   if align.can_fit(usual.drawing, cell) { return usual }
   layouts.first_where(layout => align.can_fit(layout.drawing, cell)) else usual
 }

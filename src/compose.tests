@@ -198,4 +198,10 @@ test "a letter that Unicode gives as another, with no accent, is shortened only 
   tall = "chars K\n#.#\n#.#\n##.\n#.#\n#.#"
   expect shown('\u{212a}', 4, 1, extra: tall) == grid(".#.#. .#.#. .##.. .#.#. .#.#.")
   expect shown('\u{212a}', 4, 0, extra: tall) == grid(".#.#. .##.. .#.#. .#.#.")
+
+  // It would have to lose more than its quarter, or it's too wide anyway.
+  for (width, height) in [(3, 3), (2, 4)] {
+    cell = Cell { width, height, ascent: height }
+    expect compose('\u{212a}', font.parse(tall), cell)?.drawing == font.parse(tall)['K']
+  }
 }
