@@ -106,7 +106,7 @@ def extent(pixels):
 
 
 def composed(letter, accent, mark, cell):
-    """Puts the accent on the letter, with a row between them unless that would overhang more."""
+    """Puts the accent on the letter, with a row between them unless that would overhang more, or get it clipped."""
     pixels, mark_pixels = ink(letter.rows), ink(mark.rows)
     left, top, right, bottom = extent(pixels)
     mark_left, mark_top, mark_right, mark_bottom = extent(mark_pixels)
@@ -125,7 +125,8 @@ def composed(letter, accent, mark, cell):
         ascent = len(drawing.rows) - drawing.descent
         return max(ascent - cell.ascent, 0) + max(drawing.descent - (cell.height - cell.ascent), 0)
 
-    return min(layout(1), layout(0), key=overhang)
+    usual = min(layout(1), layout(0), key=overhang)
+    return next((drawing for drawing in [usual, layout(1), layout(0)] if not aligned(drawing, cell).clipped), usual)
 
 
 def random_drawing(code):
