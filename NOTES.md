@@ -42,7 +42,7 @@
   gap beside its accent. It may come to look like another letter, as Ö like ö.
 - A composed letter is first shortened to overhang as little as it can. If it would still be clipped, it
   keeps the gap and loses the fewest rows that let it be nudged in whole, or else loses the gap and the
-  fewest rows. If neither fits, it's clipped as it was.
+  fewest rows. If neither fits, it's clipped with the least overhang.
 - A letter that Unicode gives as another with no accent, such as the kelvin sign, counts as composed. It's
   shortened only if that saves it from being clipped.
 - An i or a j loses its dot to an accent above it, and its quarter is measured without the dot.

@@ -130,6 +130,10 @@ against overwriting.
 **Proved** in src/font.stet: putting a BDF character's bitmap in its box loses no pixel and adds none.
 Reading the bitmap, the box and the offsets from the file is only tested.
 
+**Proved** in src/compose.stet, of choosing how to lay out a letter and its accents: the count of rows that
+it takes from the letter is at most a quarter of those that its ink spans above the baseline. The layout
+that's chosen is too large for the cell only if all those that were tried are.
+
 **Only tested,** which is where those proofs stop:
 - Reading the command line, the fonts, the samples and the required lists. That includes skipping no
   file, keeping the fill fonts in order, and getting the same table from every format.
@@ -138,8 +142,8 @@ Reading the bitmap, the box and the offsets from the file is only tested.
 - Choosing the replacement.
 - Finding the baseline without `--descent`, and that fill fonts have no say in it.
 - That a letter which a fill font can compose is supplied at all, and is taken before a later font's.
-- Composing, and reporting the rows that a composed letter lost. The proofs take its drawing as given,
-  so a composed letter may be clipped, or passed over in a fill font, when a shorter one would have fit.
+- The rest of composing: finding the parts, trying every shortening within the quarter that could help,
+  taking no more rows than are needed, and drawing and reporting just the rows that were counted.
 - Choosing a stand-in, and the lookalike that a lacking character's uses count for. How far a nudge
   goes. Whether a line that isn't a shade is extended or scaled, and how far a shade is shifted. Which
   slot each picture gets, and who wins a tie.
@@ -150,7 +154,7 @@ Reading the bitmap, the box and the offsets from the file is only tested.
   that it lists no substitution or clipping that didn't happen.
 - Writing the files, and telling that an input is one of them.
 
-test/rules.py works out the pictures for itself, and checks rules 1 to 6, 10 and 11 of NOTES.md from the
+test/rules.py works out the pictures for itself, and checks rules 1 to 6 and 10 to 12 of NOTES.md from the
 written files, on a font of 65,000 characters. test/fonts.py does so for the formats, overhangs and fill
 fonts. A font of that size takes under a second in any format, and one with all of Unicode takes 7 to 9
 seconds and 1.2 GB. Memory grows with the boxes, even blank ones: 500 BDF characters of 1000x2000 take
