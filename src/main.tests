@@ -600,3 +600,113 @@ test "the replacement can't be required in a reserved slot either" with scenario
       == failure(1, "U+003F ? is required in slot 1, which is reserved")
   })
 }
+
+test "characters that look alike pool their uses across samples, without the escapes"
+    with scenarios {
+  with_tool(() => {
+    write_file("font", "chars ? A U+0410 B\n#.. .#. .#. ##.\n")
+    write_file("one.log", "\u{1b}[1;32mAA\u{1b}[0m\tBBB\n")
+    write_file("two.log", "\u{1b}]0;BBB\u{7}\u{410}\u{410}\r\n")
+    expect summary_of("font one.log two.log --cell 3x1 --slots 2 -o out") == """
+      Slots: 2 of 2 filled
+      Characters: 3 shown (0 composed, 0 clipped), 1 substituted
+      Samples: 7 printed, 3 substituted
+
+      """
+    expect listed_slot('A') == 1 and listed_slot('\u{410}') == 1 and listed_slot('B') is none
+  })
+}
+
+test "the replacement that's named comes before U+FFFD and the question mark" with scenarios {
+  with_tool(() => {
+    write_file("font", "chars ? U+FFFD * a\n#.. ### .#. ##.\n")
+    write_file("log", "aa*☃\n")
+    expect summary_of("font log --cell 3x1 --slots 2 --replacement * -o out") == """
+      Slots: 2 of 2 filled
+      Characters: 2 shown (0 composed, 0 clipped), 3 substituted
+      Samples: 4 printed, 1 substituted
+
+      """
+    expect_in_report("U+2603 ☃ -> U+002A * (not in the font, printed 1 time)")
+  })
+}
+
+test "an i loses its dot to an accent, and may then share another letter's slot" with scenarios {
+  with_tool(() => {
+    write_file(
+      "font",
+      "chars ? ^\n#.. ###\n\nchars i x\n.#. ###\n... ...\n" + ".#. .#.\n".repeat(3),
+    )
+    expect summary_of("font --cell 3x5 --descent 0 --slots 8 -o out") == """
+      Slots: 4 of 8 filled
+      Characters: 5 shown (1 composed, 0 clipped), 0 substituted
+      Samples: 0 printed, 0 substituted
+
+      """
+    expect listed_slot('î') == 3 and listed_slot('x') == 3
+  })
+}
+
+test "a K that's too tall is clipped, and the kelvin sign is shortened" with scenarios {
+  with_tool(() => {
+    write_file("font", "chars ?\n#..\n\nchars K\n#.#\n##.\n##.\n#.#\n#.#\n")
+    expect summary_of("font --cell 3x4 --descent 0 --slots 8 -o out") == """
+      Slots: 3 of 8 filled
+      Characters: 3 shown (1 composed, 1 clipped), 0 substituted
+      Samples: 0 printed, 0 substituted
+
+      """
+    expect_in_report("U+004B K lost 2 pixels")
+    expect_in_report("U+212A \u{212a} = U+004B K, shortened by 1 row")
+  })
+}
+
+test "a fill font composes nothing from a letter that's itself too tall" with scenarios {
+  with_tool(() => {
+    write_file("font", "chars ?\n#..\n")
+    write_file("fill", "chars ^\n.#.\n\nchars O\n###\n{"#.#\n".repeat(6)}###\n")
+    write_file("log", "Ô\n")
+    expect summary_of("font log --fill fill --cell 3x7 --descent 0 --slots 8 -o out") == """
+      Slots: 2 of 8 filled
+      Characters: 2 shown (0 composed, 0 clipped), 1 substituted
+      Samples: 1 printed, 1 substituted
+      From fill fonts: 1 shown
+
+      """
+    expect_in_report("U+00D4 Ô -> U+003F ? (not in the font, printed 1 time)")
+  })
+}
+
+test "a table with no room for a line is refused" with scenarios {
+  with_tool(() => {
+    write_file("font", "chars ? ─ │\n... ... .#.\n... ### .#.\n#.. ... .#.\n")
+    write_file("pins", "0 ? ─\n")
+    expect run_command("font --require pins --cell 3x3 --slots 2 -o out") == failure(
+      1,
+      "no slot is left for U+2502 │, or for a line that touches the same edges of the cell",
+    )
+    expect outputs().all(file => file is none)
+  })
+}
+
+test "a second list can't give a character another slot" with scenarios {
+  with_tool(() => {
+    write_file("font", "chars ? a\n#.. ##.\n")
+    write_file("one.txt", "2 a\n")
+    write_file("two.txt", "// the same letter again\n3 a\n")
+    expect run_command("font --require one.txt --require two.txt --cell 3x1 --slots 8 -o out")
+      == failure(1, "two.txt:2: U+0061 a already has slot 2")
+    expect outputs().all(file => file is none)
+  })
+}
+
+test "an old report can't be a sample for the run that would replace it" with scenarios {
+  with_tool(() => {
+    write_file("font", "chars ? a\n#.. ##.\n")
+    write_file("out/report.txt", "aaa\n")
+    before = outputs()
+    expect run_command("font out/report.txt --cell 3x1 --slots 8 -o out")
+      == failure(2, "out/report.txt is an input, and would be overwritten")
+    expect outputs() == before
+  })
+}
