@@ -1,4 +1,4 @@
-// Decides which pictures get slots, and which slot each character shows.
+// Decides which pictures get slots, and records which slot each character shows.
 import ./glyphs { Glyph, Glyphs }
 import ./lookalikes
 import ./picture { Edges, Picture }
@@ -6,6 +6,7 @@ import ./required { Required }
 import ./samples { Usage }
 import ./slots { SlotCount, SlotRange, Slots, is_in_ranges }
 import ./source { label }
+import ./stand_ins { Resident, resident_lines }
 
 pub data Request {
   slot_count: SlotCount,
@@ -278,16 +279,6 @@ fn pin_required(edit slots: Slots, required: Required, glyphs: Glyphs) {
   }
 }
 
-// The line-drawing characters whose own pictures are in the table, in order of code point.
-fn resident_lines(slots: Slots, glyphs: Glyphs) -> List<Char> {
-  glyphs
-    .filter_map((char, glyph) => {
-      if glyph.line_kind() is none or slots.find(glyph.picture) is none { return none }
-      char
-    })
-    .sorted()
-}
-
 // Makes sure that each line-drawing character has a stand-in that touches all of its edges. Those
 // that touch the most edges go first, so that one cross usually serves them all.
 fn keep_back_lines(edit slots: Slots, glyphs: Glyphs, usage: Usage) -> ProofOnly<List<Char>> {
@@ -324,9 +315,6 @@ fn keep_back_lines(edit slots: Slots, glyphs: Glyphs, usage: Usage) -> ProofOnly
 
   proof_only(kept)
 }
-
-// A character whose own picture is in the table.
-data Resident { char: Char, slot: Size }
 
 fn keep_back_replacement(edit slots: Slots, choices: [Char], glyphs: Glyphs) -> Resident {
   claim slots.extends(old slots)
@@ -417,8 +405,7 @@ fn tie_break(char: Char, glyph: Glyph) -> Int {
   if glyph.parts.is_empty() { 0 } else { 1 }
 }
 
-// Shows the character's own picture if it can, or else the first stand-in that's in the table and
-// touches the character's edges.
+// Shows the character's own picture if it can, or else a stand-in.
 fn entry_for(char: Char, slots: Slots, glyphs: Glyphs, lines: [Char], replacement: Char) -> Entry {
   claim if succeeds { is_truthful(result, char, slots, glyphs) }
   claim if succeeds {
@@ -427,44 +414,11 @@ fn entry_for(char: Char, slots: Slots, glyphs: Glyphs, lines: [Char], replacemen
 
   claim if succeeds and glyphs.has(char) { touches(result, glyphs[char].joins, slots) }
 
-  var joins = Edges {}, stand_ins = lookalikes.of(char)
-  if glyphs.get(char) is some(own) {
-    if slots.find(own.picture) is some(slot) { return Entry { slot } }
-    joins = own.joins
-    if joins.count() > 0 {
-      stand_ins += most_like(own, lines, glyphs)
-    } else if own.line_kind() == :block {
-      stand_ins += most_like(own, lines.filter(line => is_area(glyphs[line])), glyphs)
-    }
+  if glyphs.get(char) is some(own) and slots.find(own.picture) is some(slot) {
+    return Entry { slot }
   }
 
-  for stand_in in stand_ins + [replacement] {
-    glyph = glyphs.get(stand_in) else continue
-    slot = slots.find(glyph.picture) else continue
-    if glyph.picture.edges().includes(joins) { return Entry { slot, stand_in } }
-  }
-
-  fail Refusal.no_room_for_line(char)
-}
-
-fn is_area(glyph: Glyph) -> Bool { glyph.line_kind() is some(:block | :shade) }
-
-// For a block, the blocks and shades come first, by closer pixels. Apart from that, it prefers a
-// stroke for a stroke and any other line for the rest, then fewer edges, then closer pixels, and
-// then the earlier font.
-fn most_like(glyph: Glyph, lines: [Char], glyphs: Glyphs) -> List<Char> {
-  ranks = lines.map(char => {
-    other = glyphs[char]
-    is_unlike = (other.line_kind() == :stroke) != (glyph.line_kind() == :stroke)
-    difference = other.picture.difference(glyph.picture)
-    for_block = if glyph.line_kind() == :block and is_area(other) {
-      (0, difference)
-    } else {
-      (1, 0)
-    }
-
-    (for_block, is_unlike, other.picture.edges().count(), difference, other.origin, char)
-  })
-
-  ranks.sorted().map(rank => rank.5)
+  stand_in = stand_ins.choose(char, slots, glyphs, lines, replacement)
+    else fail Refusal.no_room_for_line(char)
+  Entry { slot: stand_in.slot, stand_in: stand_in.char }
 }
