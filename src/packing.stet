@@ -279,8 +279,18 @@ fn pin_required(edit slots: Slots, required: Required, glyphs: Glyphs) {
   }
 }
 
-// Makes sure that each line-drawing character has a stand-in that touches all of its edges. Those
-// that touch the most edges go first, so that one cross usually serves them all.
+// Which line is kept back first. The fields count in this order, and less is better.
+data KeepingRank {
+  minus_edges: Int,  // the most edges come first, so that one cross usually serves every line
+  is_not_stroke: Bool,
+  minus_uses: Int,
+  origin: Size,
+  char: Char,
+}
+
+KeepingRank is Ordered
+
+// Makes sure that each line-drawing character has a stand-in that touches all of its edges.
 fn keep_back_lines(edit slots: Slots, glyphs: Glyphs, usage: Usage) -> ProofOnly<List<Char>> {
   claim slots.extends(old slots) and are_needed(result, glyphs)
   claim every picture: Picture {
@@ -290,13 +300,19 @@ fn keep_back_lines(edit slots: Slots, glyphs: Glyphs, usage: Usage) -> ProofOnly
   }
 
   ranks = glyphs.filter_map((char, glyph) => {
-    is_stroke = (try glyph.line_kind()) is :stroke
-    (-glyph.joins.count(), not is_stroke, -(usage.get(char) else 0), glyph.origin, char)
+    kind = try glyph.line_kind()
+    KeepingRank {
+      minus_edges: -glyph.joins.count(),
+      is_not_stroke: kind is not :stroke,
+      minus_uses: -(usage.get(char) else 0),
+      origin: glyph.origin,
+      char,
+    }
   })
 
   var offered = resident_lines(slots, glyphs).map(char => glyphs[char].picture.edges())
   spec var kept = List<Char>()
-  for (_, _, _, _, char) in ranks.sorted() {
+  for KeepingRank { char, .. } in ranks.sorted() {
     invariant are_needed(kept, glyphs)
     invariant every line in kept { offered.has(glyphs[line].picture.edges()) }
     invariant every picture: Picture {
@@ -379,7 +395,30 @@ fn pooled_uses(glyphs: Glyphs, usage: Usage) -> Map<Picture, Int> {
   demand
 }
 
-// Orders the characters by how often their pictures are printed, and then by their fonts.
+// Which character is awarded a slot first. The fields count in this order, and less is better.
+data DemandRank {
+  minus_uses: Int,  // of its picture
+  origin: Size,
+  is_clipped_or_unprintable: Bool,
+  is_whole_and_composed: Bool,  // it can fall back on its letter
+  char: Char,
+}
+
+DemandRank is Ordered
+
+fn DemandRank.new(char: Char, glyph: Glyph, uses: Int) -> DemandRank {
+  is_clipped_or_unprintable =
+    glyph.clipped_count() > 0 or not (char == ' ' or source.is_visible(char))
+  DemandRank {
+    minus_uses: -uses,
+    origin: glyph.origin,
+    is_clipped_or_unprintable,
+    is_whole_and_composed: not is_clipped_or_unprintable and not glyph.parts.is_empty(),
+    char,
+  }
+}
+
+// Lists the characters in the order that they're awarded slots.
 fn by_demand(glyphs: Glyphs, usage: Usage) -> List<Char> {
   claim every char in result { glyphs.has(char) }
   claim every char, _ in glyphs { result.has(char) }
@@ -391,18 +430,8 @@ fn by_demand(glyphs: Glyphs, usage: Usage) -> List<Char> {
   }
 
   demand = pooled_uses(glyphs, usage)
-  ranks = glyphs.map((char, glyph) => {
-    (-(demand.get(glyph.picture) else 0), glyph.origin, tie_break(char, glyph), char)
-  })
-
-  ranks.sorted().map(rank => rank.3)
-}
-
-// Within a font, a slot is better spent on a whole, printable character. A composed one comes
-// next, since it can fall back on its letter.
-fn tie_break(char: Char, glyph: Glyph) -> Int {
-  if glyph.clipped_count() > 0 or not (char == ' ' or source.is_visible(char)) { return 2 }
-  if glyph.parts.is_empty() { 0 } else { 1 }
+  ranks = glyphs.map((char, glyph) => DemandRank(char, glyph, demand.get(glyph.picture) else 0))
+  ranks.sorted().map(rank => rank.char)
 }
 
 // Shows the character's own picture if it can, or else a stand-in.
