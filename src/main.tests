@@ -4,8 +4,36 @@ import server/scenarios {
 }
 import ./helpers { bdf_font }
 
-// Runs a test's commands on a machine that starts with these files.
-fn with_tool(scene: fn()) {
+// The fonts and options that several tests use.
+
+const question_mark = "chars ?\n##.\n..#\n.#.\n...\n.#.\n"
+
+const c_and_cedilla =
+  "chars C\n.###.\n#...#\n#....\n#....\n#....\n#...#\n.###.\n\n" + "chars U+0327\n..#\n##.\n"
+
+const vga_start = "003F:000000003C4242020408080008080000\n2588:{"FF".repeat(16)}\n"
+
+const five_chars = """
+  chars ? a b c U+0020
+  ##. .#. #.. .## ...
+  .#. #.# ##. #.. ...
+  .#. ### ##. .## ...
+
+  """
+
+const small = "font log -o out --cell 2x1 --slots 3"
+const square = "font log --cell 3x3 -o out"
+const low_cell = "--cell 6x8 --descent 1 --slots 8 -o out"
+
+// The machines that a test's commands run on, by the files that they start with.
+
+fn with_files(files: [(Str, [u8])], scene: fn()) {
+  scenarios.run(main, autostart: false, files: files, scene)
+}
+
+fn with_no_files(scene: fn()) { with_files([], scene) }
+
+fn with_four_chars(scene: fn()) {
   files: [(Str, [u8])] = [
     ("font", "chars ? a b c\n#. .# ## .."),
     ("log", "bb\nc\n"),
@@ -15,50 +43,87 @@ fn with_tool(scene: fn()) {
     ("binary", [10, 255]),
   ]
 
-  scenarios.run(main, autostart: false, files: files, scene)
+  with_files(files, scene)
 }
 
-const small = "font log -o out --cell 2x1 --slots 3"
+fn with_five_chars(sample: Str, scene: fn()) {
+  with_files([("font", five_chars), ("log", sample)], scene)
+}
+
+// Running a command, and reading what it wrote.
+
+const output_names: [Str] = ["glyphs.bin", "lookup.bin", "font.h", "report.txt"]
 
 fn failure(exit_code: Int, message: Str) -> CommandResult {
   CommandResult { exit_code, stderr: "bigfont: {message}\n" }
 }
 
-fn outputs() -> List<List<u8>?> {
-  ["glyphs.bin", "lookup.bin", "font.h", "report.txt"].map(name => read_file_bytes("out/{name}"))
+// Runs a command that has to succeed, and returns what it prints.
+fn summary_of(arguments: Str) -> Text {
+  result = run_command(arguments)
+  expect result.exit_code == 0 and result.stderr == ""
+  result.stdout
 }
 
-fn glyph_bytes(arguments: Str) -> List<u8> {
-  expect run_command(arguments).exit_code == 0
+fn table_of(arguments: Str) -> List<u8> {
+  _ = summary_of(arguments)
+  written_table()
+}
+
+fn outputs() -> List<List<u8>?> { output_names.map(name => read_file_bytes("out/{name}")) }
+
+fn written_table() -> List<u8> {
   read_file_bytes("out/glyphs.bin") else panic("a run that succeeds writes the table")
 }
 
+// The slot that lookup.bin lists for a character.
+fn listed_slot(char: Char) -> Int? {
+  lookup = try read_file_bytes("out/lookup.bin")
+  row = try lookup[8..].chunks(8).first_where(row => row.le32(0) == u32(Int(char)))
+  Int(try row.le32(4))
+}
+
+// The rows of the glyph that a character is looked up to, in a cell that's at most 8 wide.
+fn shown_rows(char: Char, height: Int) -> List<u8> {
+  slot = listed_slot(char) else panic("the test names a character that the lookup lists")
+  copy written_table()[slot * height..(slot + 1) * height]
+}
+
+fn shown_ink(char: Char, height: Int) -> Int {
+  shown_rows(char, height).sum(row => Int(row.count_ones()))
+}
+
+// The report has to have these as whole lines, one after another.
+fn expect_in_report(lines: Str) {
+  expect read_file("out/report.txt") is some(text) and text.contains("\n{lines}\n")
+}
+
 test "a run writes its four files, and prints a summary" with scenarios {
-  with_tool(() => {
+  with_four_chars(() => {
     summary = "Slots: 3 of 3 filled\nCharacters: 3 shown (0 composed, 0 clipped), 1 substituted\n"
       + "Samples: 3 printed, 0 substituted\n"
     expect run_command(small) == CommandResult { stdout: summary }
     expect outputs().all(file => file is not none)
-    expect read_file("out/report.txt") is some(text) and text.contains("U+0061 a -> U+003F ?")
+    expect_in_report("U+0061 a -> U+003F ?")
   })
 }
 
 test "each option changes the table" with scenarios {
-  with_tool(() => {
-    expect glyph_bytes(small) == [0x80, 0xc0, 0]
-    expect glyph_bytes("{small} more") == [0x80, 0, 0xc0]
-    expect glyph_bytes("{small} --require pins") == [0x80, 0xc0, 0x40]
-    expect glyph_bytes("{small} --replacement U+61") == [0x40, 0xc0, 0]
-    expect glyph_bytes("font -o out --slots 1 --cell 4x3") == [0, 0x40, 0]
-    expect glyph_bytes("font -o out --slots 1 --cell 4x3 --descent 0") == [0, 0, 0x40]
-    expect glyph_bytes("font -o out").size == 256 * 16
+  with_four_chars(() => {
+    expect table_of(small) == [0x80, 0xc0, 0]
+    expect table_of("{small} more") == [0x80, 0, 0xc0]
+    expect table_of("{small} --require pins") == [0x80, 0xc0, 0x40]
+    expect table_of("{small} --replacement U+61") == [0x40, 0xc0, 0]
+    expect table_of("font -o out --slots 1 --cell 4x3") == [0, 0x40, 0]
+    expect table_of("font -o out --slots 1 --cell 4x3 --descent 0") == [0, 0, 0x40]
+    expect table_of("font -o out").size == 256 * 16
   })
 }
 
 test "a second list of required characters adds to the first" with scenarios {
-  with_tool(() => {
+  with_four_chars(() => {
     write_file("more_pins", "0 b")
-    expect glyph_bytes("{small} --require pins --require more_pins") == [0xc0, 0x80, 0x40]
+    expect table_of("{small} --require pins --require more_pins") == [0xc0, 0x80, 0x40]
   })
 }
 
@@ -69,17 +134,10 @@ type ListNumber = Int where 0 <= it <= 2
 // One line of one of the required lists.
 data Pin { list: ListNumber, slot: FewSlots, char: Drawn }
 
-// The slot that lookup.bin lists for a character.
-fn listed_slot(char: Char) -> Int? {
-  lookup = try read_file_bytes("out/lookup.bin")
-  row = try lookup[8..].chunks(8).first_where(row => row.le32(0) == u32(Int(char)))
-  Int(try row.le32(4))
-}
-
 test "however the required characters are listed, each gets its slot or the run is refused" (
   pins: [Pin; 3],
 ) with scenarios {
-  with_tool(() => {
+  with_four_chars(() => {
     var arguments = "font log -o out --cell 2x1 --slots 6"
     for list in Set.of(pins.map(pin => pin.list)) {
       listed = pins.filter(pin => pin.list == list)
@@ -96,8 +154,8 @@ test "however the required characters are listed, each gets its slot or the run 
 }
 
 test "a run that's refused says why, and changes no file" with scenarios {
-  with_tool(() => {
-    _ = glyph_bytes(small)
+  with_four_chars(() => {
+    _ = summary_of(small)
     before = outputs()
     expect run_command("bad -o out") == failure(1, "bad:1: expected `chars` before a grid")
     expect run_command("font binary -o out") == failure(1, "binary:2: the line isn't UTF-8")
@@ -119,7 +177,7 @@ test "a run that's refused says why, and changes no file" with scenarios {
 }
 
 test "an input is never overwritten" with scenarios {
-  name = each("glyphs.bin", "lookup.bin", "font.h", "report.txt")
+  name = each(output_names)
   (inputs, contents) = each(
     ("{name}", "chars ?\n#"),
     ("font --fill {name} --fill font", "chars x\n#"),
@@ -129,22 +187,22 @@ test "an input is never overwritten" with scenarios {
     ("font --require {name} --require pins", "0 b"),
   )
 
-  with_tool(() => {
+  with_four_chars(() => {
     write_file(name, contents)
     expect run_command("{inputs} -o .")
       == failure(2, "{name} is an input, and would be overwritten")
-    for output in ["glyphs.bin", "lookup.bin", "font.h", "report.txt"] {
+    for output in output_names {
       expect read_file(output) == if output == name { "{contents}" } else { none }
     }
   })
 }
 
 test "output that can't be written has an exit code of its own" with scenarios {
-  with_tool(() => { expect run_command("font -o log").exit_code == 3 })
+  with_four_chars(() => { expect run_command("font -o log").exit_code == 3 })
 }
 
 test "if the last file can't be written, the others aren't replaced" with scenarios {
-  with_tool(() => {
+  with_four_chars(() => {
     write_file("out/glyphs.bin", "old")
     write_file("out/report.txt/inside", "This makes report.txt a folder.")
     expect run_command(small).exit_code == 3
@@ -153,18 +211,11 @@ test "if the last file can't be written, the others aren't replaced" with scenar
 }
 
 test "two runs into one folder don't mix their files" with scenarios {
-  with_tool(() => check_concurrent(small, "{small} --require pins"))
-}
-
-// What a run that succeeds prints.
-fn summary_of(arguments: Str) -> Text {
-  result = run_command(arguments)
-  expect result.exit_code == 0 and result.stderr == ""
-  result.stdout
+  with_four_chars(() => check_concurrent(small, "{small} --require pins"))
 }
 
 test "a font may be in Unifont's .hex" with scenarios {
-  with_tool(() => {
+  with_no_files(() => {
     write_file(
       "uni.hex",
       [
@@ -187,7 +238,7 @@ test "a font may be in Unifont's .hex" with scenarios {
 }
 
 test "a font may be in BDF, whatever its name" with scenarios {
-  with_tool(() => {
+  with_no_files(() => {
     write_file("small.txt", bdf_font("4 6 0 -1", [
       (32, 4, "0 0 0 0", ""),
       (63, 4, "3 5 0 0", "C0 20 40 00 40"),
@@ -207,7 +258,7 @@ test "a font may be in BDF, whatever its name" with scenarios {
 }
 
 test "ink outside a BDF box is nudged in or reported as clipped" with scenarios {
-  with_tool(() => {
+  with_no_files(() => {
     write_file("over.bdf", bdf_font("6 6 -1 -1", [
       (63, 4, "3 5 0 0", "C0 20 40 00 40"),
       (87, 4, "5 3 0 0", "88 A8 50"),
@@ -222,19 +273,15 @@ test "ink outside a BDF box is nudged in or reported as clipped" with scenarios 
       Samples: 4 printed, 0 substituted
 
       """
-    for line in [
-      "U+0057 W lost 2 pixels",
-      "U+2500 ─ lost 2 pixels",
-      "  x####x",
-      "U+006A j moved 1 right",
-    ] {
-      expect read_file("out/report.txt") is some(text) and text.lines().has(line)
-    }
+    expect_in_report("U+0057 W lost 2 pixels")
+    expect_in_report("U+2500 ─ lost 2 pixels")
+    expect_in_report("  x####x")
+    expect_in_report("U+006A j moved 1 right")
   })
 }
 
 test "a BDF font in another character set is refused" with scenarios {
-  with_tool(() => {
+  with_no_files(() => {
     text =
       bdf_font("4 6 0 -1", [(63, 4, "3 5 0 0", "C0 20 40 00 40"), (207, 4, "3 3 0 0", "E0 A0 E0")])
     write_file("russian.bdf", text.replace("ISO10646", "KOI8").replace("\"1\"", "\"R\""))
@@ -243,14 +290,8 @@ test "a BDF font in another character set is refused" with scenarios {
   })
 }
 
-const question_mark = "chars ?\n##.\n..#\n.#.\n...\n.#.\n"
-
-fn expect_in_report(lines: Str) {
-  expect read_file("out/report.txt") is some(text) and text.contains("\n{lines}\n")
-}
-
 test "a mistake in a fill font is refused with that font's name" with scenarios {
-  with_tool(() => {
+  with_no_files(() => {
     write_file("main.txt", question_mark)
     whole = bdf_font("4 6 0 -1", [(111, 4, "3 3 0 0", "E0 A0 E0")])
     write_file("cut.bdf", whole.trim_suffix("ENDFONT\n"))
@@ -261,7 +302,7 @@ test "a mistake in a fill font is refused with that font's name" with scenarios 
 }
 
 test "a fill font supplies what the main font can't draw or compose, if it fits" with scenarios {
-  with_tool(() => {
+  with_no_files(() => {
     write_file(
       "main.txt",
       "chars ? e U+0301\n##. ... ...\n..# .#. ...\n.#. ### ...\n... #.. ..#\n.#. .## .#.\n",
@@ -285,7 +326,7 @@ test "a fill font supplies what the main font can't draw or compose, if it fits"
 }
 
 test "fill fonts are tried in order, and the report names each character's" with scenarios {
-  with_tool(() => {
+  with_no_files(() => {
     write_file("main.txt", "chars ? z\n##. ...\n..# ...\n.#. ##.\n... .#.\n.#. .##\n")
     write_file("one.txt", "chars a\n.##\n#.#\n.##\nchars b\n#.....\n######\n######\n")
     write_file(
@@ -308,7 +349,7 @@ test "fill fonts are tried in order, and the report names each character's" with
 }
 
 test "a filled character may be required in the slot of one with the same pixels" with scenarios {
-  with_tool(() => {
+  with_no_files(() => {
     write_file("main.txt", "{question_mark}chars o\n..####..\n{".#....#.\n".repeat(6)}..####..\n")
     write_file(
       "uni.hex",
@@ -327,15 +368,15 @@ test "a filled character may be required in the slot of one with the same pixels
 }
 
 test "the main font alone sets the baseline, and a fill font sits on it" with scenarios {
-  with_tool(() => {
+  with_four_chars(() => {
     write_file("deep", "descent 2\nchars x\n#\n#\n#\n#")
-    expect glyph_bytes("font --fill deep -o out --cell 2x5 --slots 2 --replacement x")
+    expect table_of("font --fill deep -o out --cell 2x5 --slots 2 --replacement x")
       == [0, 0x80, 0x80, 0x80, 0x80, 0, 0, 0x80, 0, 0]
   })
 }
 
 test "a fill font that supplies nothing adds only its count and an empty section" with scenarios {
-  with_tool(() => {
+  with_four_chars(() => {
     plain = summary_of(small)
     before = outputs()
     expect summary_of("{small} --fill font") == "{plain}From fill fonts: 0 shown\n"
@@ -343,24 +384,6 @@ test "a fill font that supplies nothing adds only its count and an empty section
     expect_in_report("== From fill fonts ==\nNone.")
   })
 }
-
-const five_chars = """
-  chars ? a b c U+0020
-  ##. .#. #.. .## ...
-  .#. #.# ##. #.. ...
-  .#. ### ##. .## ...
-
-  """
-
-fn with_five_chars(sample: Str, scene: fn()) {
-  with_tool(() => {
-    write_file("font", five_chars)
-    write_file("log", sample)
-    scene()
-  })
-}
-
-const square = "font log --cell 3x3 -o out"
 
 test "a reserved slot is blank, and not even a space is looked up to it" with scenarios {
   with_five_chars("a b c\n", () => {
@@ -406,8 +429,9 @@ test "--reserve may be repeated, and a slot that's named twice counts once" with
 }
 
 test "required characters and the cross go around reserved slots" with scenarios {
-  with_five_chars("──│aaa\n", () => {
+  with_no_files(() => {
     write_file("font", "{five_chars}\nchars ─ │ ┼\n... .#. .#.\n### .#. ###\n... .#. .#.\n")
+    write_file("log", "──│aaa\n")
     write_file("pins", "3 b\n")
     expect summary_of("{square} --slots 6 --require pins --reserve 0 --reserve 5") == """
       Slots: 4 of 6 filled, 2 reserved
@@ -439,6 +463,7 @@ test "reserving every slot, or a required one, is refused" with scenarios {
       "the font lacks the replacement character (U+FFFD \u{fffd} or U+003F ?), "
         + "or no slot is left for it; name another with --replacement",
     )
+    write_file("pins", "2 a")
     expect run_command("{square} --require pins --reserve 1..3")
       == failure(1, "U+0061 a is required in slot 2, which is reserved")
     expect outputs().all(file => file is none)
@@ -455,21 +480,8 @@ test "a --reserve that's malformed, backward or outside the table is a wrong opt
   })
 }
 
-// The rows of the glyph that a character is looked up to, in a cell that's at most 8 wide.
-fn shown_rows(char: Char, height: Int) -> List<u8> {
-  table = read_file_bytes("out/glyphs.bin") else panic("a run that succeeds writes the table")
-  slot = listed_slot(char) else panic("the test names a character that the lookup lists")
-  copy table[slot * height..(slot + 1) * height]
-}
-
-fn shown_ink(char: Char, height: Int) -> Int {
-  shown_rows(char, height).sum(row => Int(row.count_ones()))
-}
-
-const vga_start = "003F:000000003C4242020408080008080000\n2588:{"FF".repeat(16)}\n"
-
 test "VGA's light shade stays light in a small cell" with scenarios {
-  with_tool(() => {
+  with_no_files(() => {
     write_file("vga.hex", "{vga_start}2591:{"1144".repeat(8)}\n2593:{"DD77".repeat(8)}\n")
     write_file("log", "██▓░░\n")
     expect summary_of("vga.hex log --cell 3x5 --slots 8 -o out") == """
@@ -486,7 +498,7 @@ test "VGA's light shade stays light in a small cell" with scenarios {
 }
 
 test "the inverse medium shade is repeated like any other" with scenarios {
-  with_tool(() => {
+  with_no_files(() => {
     write_file("vga.hex", "{vga_start}2592:{"55AA".repeat(8)}\n1FB90:{"AA55".repeat(8)}\n")
     expect summary_of("vga.hex --cell 8x8 --slots 8 -o out") == """
       Slots: 4 of 8 filled
@@ -499,7 +511,7 @@ test "the inverse medium shade is repeated like any other" with scenarios {
 }
 
 test "a letter with blank rows under it loses only a quarter of its own" with scenarios {
-  with_tool(() => {
+  with_no_files(() => {
     write_file(
       "font",
       "chars ? ^\n## #\n\nchars o x\n### .#.\n#.# ###\n#.# #.#\n#.# #.#\n### ###\n"
@@ -516,13 +528,8 @@ test "a letter with blank rows under it loses only a quarter of its own" with sc
   })
 }
 
-const c_and_cedilla =
-  "chars C\n.###.\n#...#\n#....\n#....\n#....\n#...#\n.###.\n\n" + "chars U+0327\n..#\n##.\n"
-
-const low_cell = "--cell 6x8 --descent 1 --slots 8 -o out"
-
 test "a letter is shortened so that its cedilla can be nudged in" with scenarios {
-  with_tool(() => {
+  with_no_files(() => {
     write_file("font", "{question_mark}\n{c_and_cedilla}")
     write_file("log", "Ç\n")
     expect summary_of("font log {low_cell}") == """
@@ -538,7 +545,7 @@ test "a letter is shortened so that its cedilla can be nudged in" with scenarios
 }
 
 test "a fill font's letter is shortened, and not passed over" with scenarios {
-  with_tool(() => {
+  with_no_files(() => {
     write_file("font", question_mark)
     write_file("fill", c_and_cedilla)
     write_file("pins", "0 Ç\n")
@@ -555,7 +562,7 @@ test "a fill font's letter is shortened, and not passed over" with scenarios {
 }
 
 test "a block with no slot shows the block or shade that's most like it" with scenarios {
-  with_tool(() => {
+  with_no_files(() => {
     write_file(
       "font",
       "chars ? █ ░ ▉ ▏\n..###... ######## #...#... #######. #.......\n"
@@ -575,7 +582,7 @@ test "a block with no slot shows the block or shade that's most like it" with sc
 }
 
 test "Greek mu counts for the micro sign, and is shown as it" with scenarios {
-  with_tool(() => {
+  with_no_files(() => {
     write_file("font", "chars ? u U+00B5\n## #.# #.#\n.# ### ###\n.. ... #..\n")
     write_file("log", "\u{3bc}\u{3bc}\u{b5}uu\n")
     expect summary_of("font log --cell 3x3 --slots 2 -o out") == """
@@ -593,7 +600,7 @@ test "Greek mu counts for the micro sign, and is shown as it" with scenarios {
 }
 
 test "the replacement can't be required in a reserved slot either" with scenarios {
-  with_tool(() => {
+  with_no_files(() => {
     write_file("font", question_mark)
     write_file("pins", "1 ?\n")
     expect run_command("font --cell 6x8 --slots 8 --reserve 0..1 --require pins -o out")
@@ -603,7 +610,7 @@ test "the replacement can't be required in a reserved slot either" with scenario
 
 test "characters that look alike pool their uses across samples, without the escapes"
     with scenarios {
-  with_tool(() => {
+  with_no_files(() => {
     write_file("font", "chars ? A U+0410 B\n#.. .#. .#. ##.\n")
     write_file("one.log", "\u{1b}[1;32mAA\u{1b}[0m\tBBB\n")
     write_file("two.log", "\u{1b}]0;BBB\u{7}\u{410}\u{410}\r\n")
@@ -618,7 +625,7 @@ test "characters that look alike pool their uses across samples, without the esc
 }
 
 test "the replacement that's named comes before U+FFFD and the question mark" with scenarios {
-  with_tool(() => {
+  with_no_files(() => {
     write_file("font", "chars ? U+FFFD * a\n#.. ### .#. ##.\n")
     write_file("log", "aa*☃\n")
     expect summary_of("font log --cell 3x1 --slots 2 --replacement * -o out") == """
@@ -632,7 +639,7 @@ test "the replacement that's named comes before U+FFFD and the question mark" wi
 }
 
 test "an i loses its dot to an accent, and may then share another letter's slot" with scenarios {
-  with_tool(() => {
+  with_no_files(() => {
     write_file(
       "font",
       "chars ? ^\n#.. ###\n\nchars i x\n.#. ###\n... ...\n" + ".#. .#.\n".repeat(3),
@@ -648,7 +655,7 @@ test "an i loses its dot to an accent, and may then share another letter's slot"
 }
 
 test "a K that's too tall is clipped, and the kelvin sign is shortened" with scenarios {
-  with_tool(() => {
+  with_no_files(() => {
     write_file("font", "chars ?\n#..\n\nchars K\n#.#\n##.\n##.\n#.#\n#.#\n")
     expect summary_of("font --cell 3x4 --descent 0 --slots 8 -o out") == """
       Slots: 3 of 8 filled
@@ -662,7 +669,7 @@ test "a K that's too tall is clipped, and the kelvin sign is shortened" with sce
 }
 
 test "a fill font composes nothing from a letter that's itself too tall" with scenarios {
-  with_tool(() => {
+  with_no_files(() => {
     write_file("font", "chars ?\n#..\n")
     write_file("fill", "chars ^\n.#.\n\nchars O\n###\n{"#.#\n".repeat(6)}###\n")
     write_file("log", "Ô\n")
@@ -678,7 +685,7 @@ test "a fill font composes nothing from a letter that's itself too tall" with sc
 }
 
 test "a table with no room for a line is refused" with scenarios {
-  with_tool(() => {
+  with_no_files(() => {
     write_file("font", "chars ? ─ │\n... ... .#.\n... ### .#.\n#.. ... .#.\n")
     write_file("pins", "0 ? ─\n")
     expect run_command("font --require pins --cell 3x3 --slots 2 -o out") == failure(
@@ -690,7 +697,7 @@ test "a table with no room for a line is refused" with scenarios {
 }
 
 test "a second list can't give a character another slot" with scenarios {
-  with_tool(() => {
+  with_no_files(() => {
     write_file("font", "chars ? a\n#.. ##.\n")
     write_file("one.txt", "2 a\n")
     write_file("two.txt", "// the same letter again\n3 a\n")
@@ -701,7 +708,7 @@ test "a second list can't give a character another slot" with scenarios {
 }
 
 test "an old report can't be a sample for the run that would replace it" with scenarios {
-  with_tool(() => {
+  with_no_files(() => {
     write_file("font", "chars ? a\n#.. ##.\n")
     write_file("out/report.txt", "aaa\n")
     before = outputs()
