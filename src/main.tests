@@ -98,6 +98,8 @@ fn expect_in_report(lines: Str) {
   expect read_file("out/report.txt") is some(text) and text.contains("\n{lines}\n")
 }
 
+// A whole run, and its options.
+
 test "a run writes its four files, and prints a summary" with scenarios {
   with_four_chars(() => {
     summary = "Slots: 3 of 3 filled\nCharacters: 3 shown (0 composed, 0 clipped), 1 substituted\n"
@@ -120,99 +122,7 @@ test "each option changes the table" with scenarios {
   })
 }
 
-test "a second list of required characters adds to the first" with scenarios {
-  with_four_chars(() => {
-    write_file("more_pins", "0 b")
-    expect table_of("{small} --require pins --require more_pins") == [0xc0, 0x80, 0x40]
-  })
-}
-
-type Drawn = Char where it is 'a'..='c'
-type FewSlots = Int where 0 <= it <= 5
-type ListNumber = Int where 0 <= it <= 2
-
-// One line of one of the required lists.
-data Pin { list: ListNumber, slot: FewSlots, char: Drawn }
-
-test "however the required characters are listed, each gets its slot or the run is refused" (
-  pins: [Pin; 3],
-) with scenarios {
-  with_four_chars(() => {
-    var arguments = "font log -o out --cell 2x1 --slots 6"
-    for list in Set.of(pins.map(pin => pin.list)) {
-      listed = pins.filter(pin => pin.list == list)
-      write_file("list{list}", listed.map(pin => "{pin.slot} {pin.char}\n").join(""))
-      arguments.add(" --require list{list}")
-    }
-
-    agree = pins.all(a => pins.all(b => (a.char == b.char) == (a.slot == b.slot)))
-    expect run_command(arguments).exit_code == if agree { 0 } else { 1 }
-    for pin in pins {
-      expect listed_slot(pin.char) == if agree { pin.slot } else { none }
-    }
-  })
-}
-
-test "a run that's refused says why, and changes no file" with scenarios {
-  with_four_chars(() => {
-    _ = summary_of(small)
-    before = outputs()
-    expect run_command("bad -o out") == failure(1, "bad:1: expected `chars` before a grid")
-    expect run_command("font binary -o out") == failure(1, "binary:2: the line isn't UTF-8")
-    expect run_command("font -o out --require bad")
-      == failure(1, "bad:1: expected a slot such as 65 or 0x41, but found `#`")
-    expect run_command("font -o out --require pins --slots 2")
-      == failure(1, "U+0061 a is required in slot 2, which is past the last")
-    expect run_command(
-      each("x -o out", "font x -o out", "font -o out --require x", "font -o out --fill x")
-    ) == failure(2, "\"x\": no such file or folder")
-    expect run_command("font -o out --replacement ab")
-      == failure(2, "--replacement must be a character or U+XXXX")
-    for option in ["--slots 0", "--slots 65537", "--cell 8", "--cell 0x8", "--descent 17"] {
-      expect run_command("font -o out {option}").exit_code == 2
-    }
-
-    expect outputs() == before
-  })
-}
-
-test "an input is never overwritten" with scenarios {
-  name = each(output_names)
-  (inputs, contents) = each(
-    ("{name}", "chars ?\n#"),
-    ("font --fill {name} --fill font", "chars x\n#"),
-    ("font {name}", "abc"),
-    ("font log {name}", "abc"),
-    ("font --require {name}", "2 a"),
-    ("font --require {name} --require pins", "0 b"),
-  )
-
-  with_four_chars(() => {
-    write_file(name, contents)
-    expect run_command("{inputs} -o .")
-      == failure(2, "{name} is an input, and would be overwritten")
-    for output in output_names {
-      expect read_file(output) == if output == name { "{contents}" } else { none }
-    }
-  })
-}
-
-test "output that can't be written has an exit code of its own" with scenarios {
-  with_four_chars(() => { expect run_command("font -o log").exit_code == 3 })
-}
-
-test "if the last file can't be written, the others aren't replaced" with scenarios {
-  with_four_chars(() => {
-    write_file("out/glyphs.bin", "old")
-    write_file("out/report.txt/inside", "This makes report.txt a folder.")
-    expect run_command(small).exit_code == 3
-    expect read_file("out/glyphs.bin") == "old" and read_file("out/lookup.bin") is none
-  })
-}
-
-test "two runs into one folder don't mix their files" with scenarios {
-  with_four_chars(() => check_concurrent(small, "{small} --require pins"))
-}
+// Reading each format.
 
 test "a font may be in Unifont's .hex" with scenarios {
   with_no_files(() => {
@@ -290,16 +200,105 @@ test "a BDF font in another character set is refused" with scenarios {
   })
 }
 
-test "a mistake in a fill font is refused with that font's name" with scenarios {
+// Resizing shades.
+
+test "VGA's light shade stays light in a small cell" with scenarios {
   with_no_files(() => {
-    write_file("main.txt", question_mark)
-    whole = bdf_font("4 6 0 -1", [(111, 4, "3 3 0 0", "E0 A0 E0")])
-    write_file("cut.bdf", whole.trim_suffix("ENDFONT\n"))
-    expect run_command("main.txt --fill cut.bdf --cell 4x6 -o out")
-      == failure(1, "cut.bdf:22: the file ends with no ENDFONT")
-    expect outputs().all(file => file is none)
+    write_file("vga.hex", "{vga_start}2591:{"1144".repeat(8)}\n2593:{"DD77".repeat(8)}\n")
+    write_file("log", "██▓░░\n")
+    expect summary_of("vga.hex log --cell 3x5 --slots 8 -o out") == """
+      Slots: 4 of 8 filled
+      Characters: 4 shown (0 composed, 1 clipped), 0 substituted
+      Samples: 5 printed, 0 substituted
+
+      """
+    expect shown_ink('░', 5) == 5 and shown_ink('▓', 5) == 10
+
+    _ = summary_of("vga.hex log --cell 5x8 --slots 8 -o out")
+    expect shown_ink('░', 8) == 12 and shown_ink('▓', 8) == 28
   })
 }
+
+test "the inverse medium shade is repeated like any other" with scenarios {
+  with_no_files(() => {
+    write_file("vga.hex", "{vga_start}2592:{"55AA".repeat(8)}\n1FB90:{"AA55".repeat(8)}\n")
+    expect summary_of("vga.hex --cell 8x8 --slots 8 -o out") == """
+      Slots: 4 of 8 filled
+      Characters: 4 shown (0 composed, 1 clipped), 0 substituted
+      Samples: 0 printed, 0 substituted
+
+      """
+    expect shown_rows('\u{1fb90}', 8) == [0xaa, 0x55, 0xaa, 0x55, 0xaa, 0x55, 0xaa, 0x55]
+  })
+}
+
+// Composing letters.
+
+test "an i loses its dot to an accent, and may then share another letter's slot" with scenarios {
+  with_no_files(() => {
+    write_file(
+      "font",
+      "chars ? ^\n#.. ###\n\nchars i x\n.#. ###\n... ...\n" + ".#. .#.\n".repeat(3),
+    )
+    expect summary_of("font --cell 3x5 --descent 0 --slots 8 -o out") == """
+      Slots: 4 of 8 filled
+      Characters: 5 shown (1 composed, 0 clipped), 0 substituted
+      Samples: 0 printed, 0 substituted
+
+      """
+    expect listed_slot('î') == 3 and listed_slot('x') == 3
+  })
+}
+
+test "a letter with blank rows under it loses only a quarter of its own" with scenarios {
+  with_no_files(() => {
+    write_file(
+      "font",
+      "chars ? ^\n## #\n\nchars o x\n### .#.\n#.# ###\n#.# #.#\n#.# #.#\n### ###\n"
+        + "... ...\n".repeat(3),
+    )
+    expect summary_of("font --cell 3x8 --descent 0 --slots 8 -o out") == """
+      Slots: 4 of 8 filled
+      Characters: 5 shown (1 composed, 0 clipped), 0 substituted
+      Samples: 0 printed, 0 substituted
+
+      """
+    expect listed_slot('ô') == listed_slot('x')
+    expect_in_report("U+00F4 ô = U+006F o + U+005E ^, shortened by 1 row")
+  })
+}
+
+test "a letter is shortened so that its cedilla can be nudged in" with scenarios {
+  with_no_files(() => {
+    write_file("font", "{question_mark}\n{c_and_cedilla}")
+    write_file("log", "Ç\n")
+    expect summary_of("font log {low_cell}") == """
+      Slots: 4 of 8 filled
+      Characters: 4 shown (1 composed, 0 clipped), 0 substituted
+      Samples: 1 printed, 0 substituted
+
+      """
+    expect shown_rows('Ç', 8) == [0x70, 0x88, 0x80, 0x80, 0x88, 0x70, 0x10, 0x60]
+    expect_in_report("U+00C7 Ç = U+0043 C + U+0327, shortened by 1 row")
+    expect_in_report("U+00C7 Ç moved 1 up")
+  })
+}
+
+test "a K that's too tall is clipped, and the kelvin sign is shortened" with scenarios {
+  with_no_files(() => {
+    write_file("font", "chars ?\n#..\n\nchars K\n#.#\n##.\n##.\n#.#\n#.#\n")
+    expect summary_of("font --cell 3x4 --descent 0 --slots 8 -o out") == """
+      Slots: 3 of 8 filled
+      Characters: 3 shown (1 composed, 1 clipped), 0 substituted
+      Samples: 0 printed, 0 substituted
+
+      """
+    expect_in_report("U+004B K lost 2 pixels")
+    expect_in_report("U+212A \u{212a} = U+004B K, shortened by 1 row")
+  })
+}
+
+// Fill fonts.
 
 test "a fill font supplies what the main font can't draw or compose, if it fits" with scenarios {
   with_no_files(() => {
@@ -348,6 +347,114 @@ test "fill fonts are tried in order, and the report names each character's" with
   })
 }
 
+test "a fill font that supplies nothing adds only its count and an empty section" with scenarios {
+  with_four_chars(() => {
+    plain = summary_of(small)
+    before = outputs()
+    expect summary_of("{small} --fill font") == "{plain}From fill fonts: 0 shown\n"
+    expect outputs()[..3] == before[..3]
+    expect_in_report("== From fill fonts ==\nNone.")
+  })
+}
+
+test "the main font alone sets the baseline, and a fill font sits on it" with scenarios {
+  with_four_chars(() => {
+    write_file("deep", "descent 2\nchars x\n#\n#\n#\n#")
+    expect table_of("font --fill deep -o out --cell 2x5 --slots 2 --replacement x")
+      == [0, 0x80, 0x80, 0x80, 0x80, 0, 0, 0x80, 0, 0]
+  })
+}
+
+test "a fill font's letter is shortened, and not passed over" with scenarios {
+  with_no_files(() => {
+    write_file("font", question_mark)
+    write_file("fill", c_and_cedilla)
+    write_file("pins", "0 Ç\n")
+    write_file("log", "Ç\n")
+    expect summary_of("font log --fill fill --require pins {low_cell}") == """
+      Slots: 4 of 8 filled
+      Characters: 4 shown (1 composed, 0 clipped), 0 substituted
+      Samples: 1 printed, 0 substituted
+      From fill fonts: 3 shown
+
+      """
+    expect listed_slot('Ç') == 0
+  })
+}
+
+test "a fill font composes nothing from a letter that's itself too tall" with scenarios {
+  with_no_files(() => {
+    write_file("font", "chars ?\n#..\n")
+    write_file("fill", "chars ^\n.#.\n\nchars O\n###\n{"#.#\n".repeat(6)}###\n")
+    write_file("log", "Ô\n")
+    expect summary_of("font log --fill fill --cell 3x7 --descent 0 --slots 8 -o out") == """
+      Slots: 2 of 8 filled
+      Characters: 2 shown (0 composed, 0 clipped), 1 substituted
+      Samples: 1 printed, 1 substituted
+      From fill fonts: 1 shown
+
+      """
+    expect_in_report("U+00D4 Ô -> U+003F ? (not in the font, printed 1 time)")
+  })
+}
+
+test "a mistake in a fill font is refused with that font's name" with scenarios {
+  with_no_files(() => {
+    write_file("main.txt", question_mark)
+    whole = bdf_font("4 6 0 -1", [(111, 4, "3 3 0 0", "E0 A0 E0")])
+    write_file("cut.bdf", whole.trim_suffix("ENDFONT\n"))
+    expect run_command("main.txt --fill cut.bdf --cell 4x6 -o out")
+      == failure(1, "cut.bdf:22: the file ends with no ENDFONT")
+    expect outputs().all(file => file is none)
+  })
+}
+
+// Required characters.
+
+test "a second list of required characters adds to the first" with scenarios {
+  with_four_chars(() => {
+    write_file("more_pins", "0 b")
+    expect table_of("{small} --require pins --require more_pins") == [0xc0, 0x80, 0x40]
+  })
+}
+
+test "a second list can't give a character another slot" with scenarios {
+  with_no_files(() => {
+    write_file("font", "chars ? a\n#.. ##.\n")
+    write_file("one.txt", "2 a\n")
+    write_file("two.txt", "// the same letter again\n3 a\n")
+    expect run_command("font --require one.txt --require two.txt --cell 3x1 --slots 8 -o out")
+      == failure(1, "two.txt:2: U+0061 a already has slot 2")
+    expect outputs().all(file => file is none)
+  })
+}
+
+type Drawn = Char where it is 'a'..='c'
+type FewSlots = Int where 0 <= it <= 5
+type ListNumber = Int where 0 <= it <= 2
+
+// One line of one of the required lists.
+data Pin { list: ListNumber, slot: FewSlots, char: Drawn }
+
+test "however the required characters are listed, each gets its slot or the run is refused" (
+  pins: [Pin; 3],
+) with scenarios {
+  with_four_chars(() => {
+    var arguments = "font log -o out --cell 2x1 --slots 6"
+    for list in Set.of(pins.map(pin => pin.list)) {
+      listed = pins.filter(pin => pin.list == list)
+      write_file("list{list}", listed.map(pin => "{pin.slot} {pin.char}\n").join(""))
+      arguments.add(" --require list{list}")
+    }
+
+    agree = pins.all(a => pins.all(b => (a.char == b.char) == (a.slot == b.slot)))
+    expect run_command(arguments).exit_code == if agree { 0 } else { 1 }
+    for pin in pins {
+      expect listed_slot(pin.char) == if agree { pin.slot } else { none }
+    }
+  })
+}
+
 test "a filled character may be required in the slot of one with the same pixels" with scenarios {
   with_no_files(() => {
     write_file("main.txt", "{question_mark}chars o\n..####..\n{".#....#.\n".repeat(6)}..####..\n")
@@ -367,23 +474,7 @@ test "a filled character may be required in the slot of one with the same pixels
   })
 }
 
-test "the main font alone sets the baseline, and a fill font sits on it" with scenarios {
-  with_four_chars(() => {
-    write_file("deep", "descent 2\nchars x\n#\n#\n#\n#")
-    expect table_of("font --fill deep -o out --cell 2x5 --slots 2 --replacement x")
-      == [0, 0x80, 0x80, 0x80, 0x80, 0, 0, 0x80, 0, 0]
-  })
-}
-
-test "a fill font that supplies nothing adds only its count and an empty section" with scenarios {
-  with_four_chars(() => {
-    plain = summary_of(small)
-    before = outputs()
-    expect summary_of("{small} --fill font") == "{plain}From fill fonts: 0 shown\n"
-    expect outputs()[..3] == before[..3]
-    expect_in_report("== From fill fonts ==\nNone.")
-  })
-}
+// Reserved slots.
 
 test "a reserved slot is blank, and not even a space is looked up to it" with scenarios {
   with_five_chars("a b c\n", () => {
@@ -470,6 +561,15 @@ test "reserving every slot, or a required one, is refused" with scenarios {
   })
 }
 
+test "the replacement can't be required in a reserved slot either" with scenarios {
+  with_no_files(() => {
+    write_file("font", question_mark)
+    write_file("pins", "1 ?\n")
+    expect run_command("font --cell 6x8 --slots 8 --reserve 0..1 --require pins -o out")
+      == failure(1, "U+003F ? is required in slot 1, which is reserved")
+  })
+}
+
 test "a --reserve that's malformed, backward or outside the table is a wrong option"
     with scenarios {
   wrong = each("6..8", "8", "0x10000", "99999999999999999999", "3..1", "-1", "1..", "1,2", "")
@@ -480,84 +580,39 @@ test "a --reserve that's malformed, backward or outside the table is a wrong opt
   })
 }
 
-test "VGA's light shade stays light in a small cell" with scenarios {
+// Sharing slots, and standing in.
+
+test "characters that look alike pool their uses across samples, without the escapes"
+    with scenarios {
   with_no_files(() => {
-    write_file("vga.hex", "{vga_start}2591:{"1144".repeat(8)}\n2593:{"DD77".repeat(8)}\n")
-    write_file("log", "██▓░░\n")
-    expect summary_of("vga.hex log --cell 3x5 --slots 8 -o out") == """
-      Slots: 4 of 8 filled
-      Characters: 4 shown (0 composed, 1 clipped), 0 substituted
-      Samples: 5 printed, 0 substituted
+    write_file("font", "chars ? A U+0410 B\n#.. .#. .#. ##.\n")
+    write_file("one.log", "\u{1b}[1;32mAA\u{1b}[0m\tBBB\n")
+    write_file("two.log", "\u{1b}]0;BBB\u{7}\u{410}\u{410}\r\n")
+    expect summary_of("font one.log two.log --cell 3x1 --slots 2 -o out") == """
+      Slots: 2 of 2 filled
+      Characters: 3 shown (0 composed, 0 clipped), 1 substituted
+      Samples: 7 printed, 3 substituted
 
       """
-    expect shown_ink('░', 5) == 5 and shown_ink('▓', 5) == 10
-
-    _ = summary_of("vga.hex log --cell 5x8 --slots 8 -o out")
-    expect shown_ink('░', 8) == 12 and shown_ink('▓', 8) == 28
+    expect listed_slot('A') == 1 and listed_slot('\u{410}') == 1 and listed_slot('B') is none
   })
 }
 
-test "the inverse medium shade is repeated like any other" with scenarios {
+test "Greek mu counts for the micro sign, and is shown as it" with scenarios {
   with_no_files(() => {
-    write_file("vga.hex", "{vga_start}2592:{"55AA".repeat(8)}\n1FB90:{"AA55".repeat(8)}\n")
-    expect summary_of("vga.hex --cell 8x8 --slots 8 -o out") == """
-      Slots: 4 of 8 filled
-      Characters: 4 shown (0 composed, 1 clipped), 0 substituted
-      Samples: 0 printed, 0 substituted
+    write_file("font", "chars ? u U+00B5\n## #.# #.#\n.# ### ###\n.. ... #..\n")
+    write_file("log", "\u{3bc}\u{3bc}\u{b5}uu\n")
+    expect summary_of("font log --cell 3x3 --slots 2 -o out") == """
+      Slots: 2 of 2 filled
+      Characters: 2 shown (0 composed, 0 clipped), 2 substituted
+      Samples: 5 printed, 4 substituted
 
       """
-    expect shown_rows('\u{1fb90}', 8) == [0xaa, 0x55, 0xaa, 0x55, 0xaa, 0x55, 0xaa, 0x55]
-  })
-}
+    expect shown_rows('\u{3bc}', 3) == [0xa0, 0xe0, 0x80]
+    expect_in_report("U+03BC \u{3bc} -> U+00B5 \u{b5} (not in the font, printed 2 times)")
 
-test "a letter with blank rows under it loses only a quarter of its own" with scenarios {
-  with_no_files(() => {
-    write_file(
-      "font",
-      "chars ? ^\n## #\n\nchars o x\n### .#.\n#.# ###\n#.# #.#\n#.# #.#\n### ###\n"
-        + "... ...\n".repeat(3),
-    )
-    expect summary_of("font --cell 3x8 --descent 0 --slots 8 -o out") == """
-      Slots: 4 of 8 filled
-      Characters: 5 shown (1 composed, 0 clipped), 0 substituted
-      Samples: 0 printed, 0 substituted
-
-      """
-    expect listed_slot('ô') == listed_slot('x')
-    expect_in_report("U+00F4 ô = U+006F o + U+005E ^, shortened by 1 row")
-  })
-}
-
-test "a letter is shortened so that its cedilla can be nudged in" with scenarios {
-  with_no_files(() => {
-    write_file("font", "{question_mark}\n{c_and_cedilla}")
-    write_file("log", "Ç\n")
-    expect summary_of("font log {low_cell}") == """
-      Slots: 4 of 8 filled
-      Characters: 4 shown (1 composed, 0 clipped), 0 substituted
-      Samples: 1 printed, 0 substituted
-
-      """
-    expect shown_rows('Ç', 8) == [0x70, 0x88, 0x80, 0x80, 0x88, 0x70, 0x10, 0x60]
-    expect_in_report("U+00C7 Ç = U+0043 C + U+0327, shortened by 1 row")
-    expect_in_report("U+00C7 Ç moved 1 up")
-  })
-}
-
-test "a fill font's letter is shortened, and not passed over" with scenarios {
-  with_no_files(() => {
-    write_file("font", question_mark)
-    write_file("fill", c_and_cedilla)
-    write_file("pins", "0 Ç\n")
-    write_file("log", "Ç\n")
-    expect summary_of("font log --fill fill --require pins {low_cell}") == """
-      Slots: 4 of 8 filled
-      Characters: 4 shown (1 composed, 0 clipped), 0 substituted
-      Samples: 1 printed, 0 substituted
-      From fill fonts: 3 shown
-
-      """
-    expect listed_slot('Ç') == 0
+    _ = summary_of("font log --cell 3x3 --slots 3 -o out")
+    expect listed_slot('\u{3bc}') == listed_slot('\u{b5}')
   })
 }
 
@@ -581,49 +636,6 @@ test "a block with no slot shows the block or shade that's most like it" with sc
   })
 }
 
-test "Greek mu counts for the micro sign, and is shown as it" with scenarios {
-  with_no_files(() => {
-    write_file("font", "chars ? u U+00B5\n## #.# #.#\n.# ### ###\n.. ... #..\n")
-    write_file("log", "\u{3bc}\u{3bc}\u{b5}uu\n")
-    expect summary_of("font log --cell 3x3 --slots 2 -o out") == """
-      Slots: 2 of 2 filled
-      Characters: 2 shown (0 composed, 0 clipped), 2 substituted
-      Samples: 5 printed, 4 substituted
-
-      """
-    expect shown_rows('\u{3bc}', 3) == [0xa0, 0xe0, 0x80]
-    expect_in_report("U+03BC \u{3bc} -> U+00B5 \u{b5} (not in the font, printed 2 times)")
-
-    _ = summary_of("font log --cell 3x3 --slots 3 -o out")
-    expect listed_slot('\u{3bc}') == listed_slot('\u{b5}')
-  })
-}
-
-test "the replacement can't be required in a reserved slot either" with scenarios {
-  with_no_files(() => {
-    write_file("font", question_mark)
-    write_file("pins", "1 ?\n")
-    expect run_command("font --cell 6x8 --slots 8 --reserve 0..1 --require pins -o out")
-      == failure(1, "U+003F ? is required in slot 1, which is reserved")
-  })
-}
-
-test "characters that look alike pool their uses across samples, without the escapes"
-    with scenarios {
-  with_no_files(() => {
-    write_file("font", "chars ? A U+0410 B\n#.. .#. .#. ##.\n")
-    write_file("one.log", "\u{1b}[1;32mAA\u{1b}[0m\tBBB\n")
-    write_file("two.log", "\u{1b}]0;BBB\u{7}\u{410}\u{410}\r\n")
-    expect summary_of("font one.log two.log --cell 3x1 --slots 2 -o out") == """
-      Slots: 2 of 2 filled
-      Characters: 3 shown (0 composed, 0 clipped), 1 substituted
-      Samples: 7 printed, 3 substituted
-
-      """
-    expect listed_slot('A') == 1 and listed_slot('\u{410}') == 1 and listed_slot('B') is none
-  })
-}
-
 test "the replacement that's named comes before U+FFFD and the question mark" with scenarios {
   with_no_files(() => {
     write_file("font", "chars ? U+FFFD * a\n#.. ### .#. ##.\n")
@@ -635,52 +647,6 @@ test "the replacement that's named comes before U+FFFD and the question mark" wi
 
       """
     expect_in_report("U+2603 ☃ -> U+002A * (not in the font, printed 1 time)")
-  })
-}
-
-test "an i loses its dot to an accent, and may then share another letter's slot" with scenarios {
-  with_no_files(() => {
-    write_file(
-      "font",
-      "chars ? ^\n#.. ###\n\nchars i x\n.#. ###\n... ...\n" + ".#. .#.\n".repeat(3),
-    )
-    expect summary_of("font --cell 3x5 --descent 0 --slots 8 -o out") == """
-      Slots: 4 of 8 filled
-      Characters: 5 shown (1 composed, 0 clipped), 0 substituted
-      Samples: 0 printed, 0 substituted
-
-      """
-    expect listed_slot('î') == 3 and listed_slot('x') == 3
-  })
-}
-
-test "a K that's too tall is clipped, and the kelvin sign is shortened" with scenarios {
-  with_no_files(() => {
-    write_file("font", "chars ?\n#..\n\nchars K\n#.#\n##.\n##.\n#.#\n#.#\n")
-    expect summary_of("font --cell 3x4 --descent 0 --slots 8 -o out") == """
-      Slots: 3 of 8 filled
-      Characters: 3 shown (1 composed, 1 clipped), 0 substituted
-      Samples: 0 printed, 0 substituted
-
-      """
-    expect_in_report("U+004B K lost 2 pixels")
-    expect_in_report("U+212A \u{212a} = U+004B K, shortened by 1 row")
-  })
-}
-
-test "a fill font composes nothing from a letter that's itself too tall" with scenarios {
-  with_no_files(() => {
-    write_file("font", "chars ?\n#..\n")
-    write_file("fill", "chars ^\n.#.\n\nchars O\n###\n{"#.#\n".repeat(6)}###\n")
-    write_file("log", "Ô\n")
-    expect summary_of("font log --fill fill --cell 3x7 --descent 0 --slots 8 -o out") == """
-      Slots: 2 of 8 filled
-      Characters: 2 shown (0 composed, 0 clipped), 1 substituted
-      Samples: 1 printed, 1 substituted
-      From fill fonts: 1 shown
-
-      """
-    expect_in_report("U+00D4 Ô -> U+003F ? (not in the font, printed 1 time)")
   })
 }
 
@@ -696,14 +662,49 @@ test "a table with no room for a line is refused" with scenarios {
   })
 }
 
-test "a second list can't give a character another slot" with scenarios {
-  with_no_files(() => {
-    write_file("font", "chars ? a\n#.. ##.\n")
-    write_file("one.txt", "2 a\n")
-    write_file("two.txt", "// the same letter again\n3 a\n")
-    expect run_command("font --require one.txt --require two.txt --cell 3x1 --slots 8 -o out")
-      == failure(1, "two.txt:2: U+0061 a already has slot 2")
-    expect outputs().all(file => file is none)
+// Keeping files safe.
+
+test "a run that's refused says why, and changes no file" with scenarios {
+  with_four_chars(() => {
+    _ = summary_of(small)
+    before = outputs()
+    expect run_command("bad -o out") == failure(1, "bad:1: expected `chars` before a grid")
+    expect run_command("font binary -o out") == failure(1, "binary:2: the line isn't UTF-8")
+    expect run_command("font -o out --require bad")
+      == failure(1, "bad:1: expected a slot such as 65 or 0x41, but found `#`")
+    expect run_command("font -o out --require pins --slots 2")
+      == failure(1, "U+0061 a is required in slot 2, which is past the last")
+    expect run_command(
+      each("x -o out", "font x -o out", "font -o out --require x", "font -o out --fill x")
+    ) == failure(2, "\"x\": no such file or folder")
+    expect run_command("font -o out --replacement ab")
+      == failure(2, "--replacement must be a character or U+XXXX")
+    for option in ["--slots 0", "--slots 65537", "--cell 8", "--cell 0x8", "--descent 17"] {
+      expect run_command("font -o out {option}").exit_code == 2
+    }
+
+    expect outputs() == before
+  })
+}
+
+test "an input is never overwritten" with scenarios {
+  name = each(output_names)
+  (inputs, contents) = each(
+    ("{name}", "chars ?\n#"),
+    ("font --fill {name} --fill font", "chars x\n#"),
+    ("font {name}", "abc"),
+    ("font log {name}", "abc"),
+    ("font --require {name}", "2 a"),
+    ("font --require {name} --require pins", "0 b"),
+  )
+
+  with_four_chars(() => {
+    write_file(name, contents)
+    expect run_command("{inputs} -o .")
+      == failure(2, "{name} is an input, and would be overwritten")
+    for output in output_names {
+      expect read_file(output) == if output == name { "{contents}" } else { none }
+    }
   })
 }
 
@@ -716,4 +717,21 @@ test "an old report can't be a sample for the run that would replace it" with sc
       == failure(2, "out/report.txt is an input, and would be overwritten")
     expect outputs() == before
   })
+}
+
+test "output that can't be written has an exit code of its own" with scenarios {
+  with_four_chars(() => { expect run_command("font -o log").exit_code == 3 })
+}
+
+test "if the last file can't be written, the others aren't replaced" with scenarios {
+  with_four_chars(() => {
+    write_file("out/glyphs.bin", "old")
+    write_file("out/report.txt/inside", "This makes report.txt a folder.")
+    expect run_command(small).exit_code == 3
+    expect read_file("out/glyphs.bin") == "old" and read_file("out/lookup.bin") is none
+  })
+}
+
+test "two runs into one folder don't mix their files" with scenarios {
+  with_four_chars(() => check_concurrent(small, "{small} --require pins"))
 }
