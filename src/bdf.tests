@@ -1,5 +1,5 @@
 import ./font { Margins }
-import ./helpers { Sketch, Small, grid, mistake_of }
+import ./helpers { Sketch, Small, damaged, grid, mistake_of }
 
 // The tests write a semicolon for each line break.
 fn parsed(text: Str) -> Font { parse(text.replace(";", "\n")) }
@@ -182,9 +182,6 @@ test "a size or an offset is a whole number, up to 1,000 either way" {
 expect drawn("DWIDTH 1000 0;BBX 1 1 -1000 0;BITMAP;80").margins == Margins { sides: 1000 }
 
 test "a damaged font is read or refused, without a panic" (position: u8, new_byte: u8?) {
-  var file =
-    font_with("DWIDTH 2 0;BBX 9 2 -1 1;BITMAP;8080;C000", ";FONT_ASCENT 1").bytes.replace(";", "\n")
-  at = Int(position) % file.size
-  if new_byte is some(byte) { file[at] = byte } else { file.truncate(at) }
-  _ = mistake_of(() => parse(file))
+  file = font_with("DWIDTH 2 0;BBX 9 2 -1 1;BITMAP;8080;C000", ";FONT_ASCENT 1").replace(";", "\n")
+  _ = mistake_of(() => parse(damaged(file, position, new_byte)))
 }

@@ -1,4 +1,4 @@
-import ./helpers { mistake_of }
+import ./helpers { damaged, mistake_of }
 
 fn mistake_in(file: [u8]) -> Text { mistake_of(() => parse(file)) }
 
@@ -29,8 +29,6 @@ test "a mistake is reported with its line" {
 }
 
 test "a damaged font is read or refused, without a panic" (position: u8, new_byte: u8?) {
-  var file = copy "// c\ndescent -1\nchars é U+41\n#. #\n.# .\nchars b\n#\n".bytes
-  at = Int(position) % file.size
-  if new_byte is some(byte) { file[at] = byte } else { file.truncate(at) }
-  _ = mistake_in(file)
+  file = "// c\ndescent -1\nchars é U+41\n#. #\n.# .\nchars b\n#\n"
+  _ = mistake_in(damaged(file, position, new_byte))
 }

@@ -1,11 +1,18 @@
 // Short ways to write pictures and mistakes in tests.
-import ./font { Font }
 import ./picture { Picture }
 import ./source { Mistake }
 
-pub fn mistake_of(parse: fn() -> Font fails Mistake) -> Text {
+pub fn mistake_of<T>(parse: fn() -> T fails Mistake) -> Text {
   _ = parse() catch e { return "{e.line}: {e.message}" }
   "none"
+}
+
+// The file with one byte changed, or cut short there if there's no new byte.
+pub fn damaged(file: [u8], position: u8, new_byte: u8?) -> List<u8> {
+  var bytes = copy file
+  at = Int(position) % bytes.size
+  if new_byte is some(byte) { bytes[at] = byte } else { bytes.truncate(at) }
+  bytes
 }
 
 // Reads rows with a space between them, as in "#. .#".

@@ -1,7 +1,6 @@
-fn mistake_in(file: [u8]) -> Text {
-  _ = parse(file) catch e { return "{e.line}: {e.message}" }
-  "none"
-}
+import ./helpers { damaged, mistake_of }
+
+fn mistake_in(file: [u8]) -> Text { mistake_of(() => parse(file)) }
 
 test "characters and ranges fill the slots in order" {
   expect parse("// Letters\n0x41 A..C é\n\n0 U+0020\n65 U+41")
@@ -21,8 +20,6 @@ test "a mistake is reported with its line" {
 }
 
 test "a damaged list is read or refused, without a panic" (position: u8, new_byte: u8?) {
-  var file = copy "// c\n0x41 A..C é..ê\n9 U+0020 .\n".bytes
-  at = Int(position) % file.size
-  if new_byte is some(byte) { file[at] = byte } else { file.truncate(at) }
-  _ = mistake_in(file)
+  file = "// c\n0x41 A..C é..ê\n9 U+0020 .\n"
+  _ = mistake_in(damaged(file, position, new_byte))
 }
