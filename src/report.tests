@@ -1,9 +1,31 @@
-import ./font { Drawing, Margins }
+import ./font { Drawing, Font, Margins }
 import ./glyphs as glyph_set
 import ./helpers { Sketch, Small, grid }
 import ./packing { Request }
 import ./samples
-import ./slots { SlotRange }
+import ./slots { SlotCount, SlotRange }
+
+// Fits and packs the font, and returns the report. The default table has room for everything.
+fn report_on(
+  drawings: Font,
+  cell: Cell,
+  slot_count: SlotCount = 16,
+  sample: Str = "",
+  reserved: [(Size, Size)] = [],
+) -> Text {
+  var usage = Map<Char, Int>()
+  samples.count_line(edit usage, sample, 1)
+  request = Request {
+    slot_count,
+    reserved: reserved.map(((first, last)) => SlotRange { first, last }),
+    required: Map(),
+    usage,
+    replacements: ['?'],
+  }
+
+  glyphs = glyph_set.collect(drawings, cell)
+  write(packing.pack(glyphs, request), glyphs, usage, cell)
+}
 
 const drawn = """
   chars ?   n   U+043F ~   W     x   y   z   !
@@ -59,25 +81,13 @@ const expected = """
 
 test "the report tells of every kind of change" {
   cell = Cell { width: 3, height: 3, ascent: 3 }
-  glyphs = glyph_set.collect(font.parse(drawn), cell)
-  var usage = Map<Char, Int>()
-  samples.count_line(edit usage, "nnпWW__ññ☃☃ń!", 1)
-  packed =
-    packing.pack(glyphs, Request { slot_count: 6, required: Map(), usage, replacements: ['?'] })
-  expect write(packed, glyphs, usage, cell) == expected
-}
-
-// The report for a table with room for everything.
-fn report_on(glyphs: Glyphs, cell: Cell) -> Text {
-  request = Request { slot_count: 16, required: Map(), usage: Map(), replacements: ['?'] }
-  write(packing.pack(glyphs, request), glyphs, Map(), cell)
+  expect report_on(font.parse(drawn), cell, slot_count: 6, sample: "nnпWW__ññ☃☃ń!") == expected
 }
 
 test "a letter that lost a row to its accent is reported" {
   cell = Cell { width: 3, height: 6, ascent: 6 }
   drawings = font.parse("chars O\n###\n#.#\n#.#\n#.#\n###\nchars ? U+0308\n# #.#")
-  expect report_on(glyph_set.collect(drawings, cell), cell)
-    .contains("\nU+00D6 Ö = U+004F O + U+0308, shortened by 1 row\n")
+  expect report_on(drawings, cell).contains("\nU+00D6 Ö = U+004F O + U+0308, shortened by 1 row\n")
 }
 
 // The proofs cover what's cut from a composed drawing. This covers what's cut to make it.
@@ -101,8 +111,7 @@ test "a composed letter has all the ink of its parts, or the report says how man
   ])
 
   cell = Cell { width: 8, height: 4 * ascent, ascent: 4 * ascent }
-  glyphs = glyph_set.collect(drawings, cell)
-  composed = glyphs['é'].drawing.picture
+  composed = glyph_set.collect(drawings, cell)['é'].drawing.picture
   gap = if composed.row_has_ink(accent_ink.rows.size()) { 0 } else { 1 }
   lost = accent_ink.rows.size() + gap + letter_ink.rows.size() - composed.height
   if lost == 0 {
@@ -110,7 +119,7 @@ test "a composed letter has all the ink of its parts, or the report says how man
   }
 
   loss = if lost == 0 { "" } else { ", shortened by {lost.with_noun("row", "rows")}" }
-  expect report_on(glyphs, cell).contains("\nU+00E9 é = U+0065 e + U+0301{loss}\n")
+  expect report_on(drawings, cell).contains("\nU+00E9 é = U+0065 e + U+0301{loss}\n")
 }
 
 test "a line's overhang is counted and marked as clipped, and its old size is its grid's" {
@@ -123,7 +132,7 @@ test "a line's overhang is counted and marked as clipped, and its old size is it
   ])
 
   cell = Cell { width: 3, height: 1, ascent: 1 }
-  text = report_on(glyph_set.collect(drawings, cell), cell)
+  text = report_on(drawings, cell)
   expect text.contains("\nCharacters: 2 shown (0 composed, 1 clipped), 0 substituted\n")
   expect text.contains("\nU+2500 ─ lost 3 pixels\n  ...x\n  x##x\n")
   expect text.contains("\nU+2500 ─ was 2x1\n")
@@ -136,23 +145,14 @@ test "a fill font's name can't break its line" {
   expect filling_of('?', glyph, fills) == "U+003F ? from a\u{fffd}b"
 }
 
-// The report for a font of one character, in a table of 300 slots.
-fn report_reserving(ranges: [(Size, Size)]) -> Text {
-  cell = Cell { width: 1, height: 1, ascent: 1 }
-  glyphs = glyph_set.collect(font.parse("chars ?\n#"), cell)
-  request = Request {
-    slot_count: 300,
-    reserved: ranges.map(((first, last)) => SlotRange { first, last }),
-    required: Map(),
-    usage: Map(),
-    replacements: ['?'],
-  }
-
-  write(packing.pack(glyphs, request), glyphs, Map(), cell)
-}
-
 test "reserved slots are counted once, and listed in order with neighbors joined" {
-  text = report_reserving([(299, 299), (8, 12), (0, 9), (15, 15), (13, 13), (15, 15), (255, 256)])
+  text = report_on(
+    font.parse("chars ?\n#"),
+    Cell { width: 1, height: 1, ascent: 1 },
+    slot_count: 300,
+    reserved: [(299, 299), (8, 12), (0, 9), (15, 15), (13, 13), (15, 15), (255, 256)],
+  )
+
   expect text.starts_with("Slots: 1 of 300 filled, 18 reserved\nCharacters: ")
   expect text.contains("\n\n== Reserved slots ==\n0x00..0x0D\n0x0F\n0xFF..0x100\n0x12B\n\n")
   expect text.ends_with("\n== The table ==\n0x0E\nU+003F\n#\n")
