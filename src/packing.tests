@@ -260,7 +260,7 @@ fn modeled_table(
   slot_count: Int,
   pins: Map<Char, Size>,
   sample: [Printed],
-  reserved: [Int] = [],
+  reserved: [Int],
 ) -> List<Char?>? {
   var table: List<Char?> = List.filled_by(slot_count, _ => none)
   for char, slot in pins { table[slot] = char }
@@ -290,22 +290,39 @@ fn pins_for(wishes: [(Pinnable, MixedSlot)], last_slot: MixedSlot) -> Map<Char, 
   pins
 }
 
-test "with required slots, lines and lookalikes, the table is the one that the notes describe" (
-  sample: List<Printed>,
-  wishes: List<(Pinnable, MixedSlot)>,
-  last_slot: MixedSlot,
+// Packing `mixed` has to give the model's table, or be refused for the right reason.
+fn expect_modeled_table(
+  slot_count: SlotCount,
+  pins: Map<Char, Size>,
+  sample: [Printed],
+  ranges: [SlotRange],
 ) {
-  pins = pins_for(wishes, last_slot)
+  reserved =
+    ranges.flat_map(range => List.filled_by(range.last + 1 - range.first, at => range.first + at))
   var usage = Map<Char, Int>()
   for use in sample { usage.increment(use.char) }
-  request = Request { slot_count: last_slot + 1, required: pins, usage, replacements: ['?'] }
-  if modeled_table(last_slot + 1, pins, sample) is some(expected) {
-    expect pack(mixed, request).owners().map(owners => owners.first()) == expected
+  request = Request { slot_count, reserved: ranges, required: pins, usage, replacements: ['?'] }
+
+  if pins.any((_, slot) => reserved.has(slot)) {
+    expect pack(mixed, request) fails Refusal.slot_reserved(_, _)
+  } else if modeled_table(slot_count, pins, sample, reserved) is some(expected) {
+    packing = pack(mixed, request)
+    expect packing.owners().map(owners => owners.first()) == expected
+    expect not reserved.has(packing.replacement_slot)
+    expect packing.entries.all((_, entry) => not reserved.has(entry.slot))
   } else if pins.has('?') {
     expect pack(mixed, request) fails Refusal.no_room_for_line(_)
   } else {
     expect pack(mixed, request) fails Refusal.no_replacement(_)
   }
+}
+
+test "with required slots, lines and lookalikes, the table is the one that the notes describe" (
+  sample: List<Printed>,
+  wishes: List<(Pinnable, MixedSlot)>,
+  last_slot: MixedSlot,
+) {
+  expect_modeled_table(last_slot + 1, pins_for(wishes, last_slot), sample, [])
 }
 
 type Extra = Int where 0 <= it <= 2
@@ -317,36 +334,12 @@ test "with reserved slots too, the table is the one that the notes describe" (
   spans: [(MixedSlot, Extra); 2],
   last_slot: MixedSlot,
 ) {
-  pins = pins_for(wishes[..pin_count], last_slot)
   ranges = spans.map(((start, extra)) => {
     first = start % (last_slot + 1)
     SlotRange { first, last: min(first + extra, last_slot) }
   })
 
-  reserved =
-    ranges.flat_map(range => List.filled_by(range.last + 1 - range.first, at => range.first + at))
-  var usage = Map<Char, Int>()
-  for use in sample { usage.increment(use.char) }
-  request = Request {
-    slot_count: last_slot + 1,
-    reserved: ranges,
-    required: pins,
-    usage,
-    replacements: ['?'],
-  }
-
-  if pins.any((_, slot) => reserved.has(slot)) {
-    expect pack(mixed, request) fails Refusal.slot_reserved(_, _)
-  } else if modeled_table(last_slot + 1, pins, sample, reserved) is some(expected) {
-    packing = pack(mixed, request)
-    expect packing.owners().map(owners => owners.first()) == expected
-    expect not reserved.has(packing.replacement_slot)
-    expect packing.entries.all((_, entry) => not reserved.has(entry.slot))
-  } else if pins.has('?') {
-    expect pack(mixed, request) fails Refusal.no_room_for_line(_)
-  } else {
-    expect pack(mixed, request) fails Refusal.no_replacement(_)
-  }
+  expect_modeled_table(last_slot + 1, pins_for(wishes[..pin_count], last_slot), sample, ranges)
 }
 
 type Family = stroke | diagonal | block | shade
