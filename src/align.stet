@@ -33,7 +33,13 @@ pub spec fn is_view_of(picture: Picture, grid: Picture, left: Int, top: Int) -> 
 }
 
 // Whether `clipped` has just the grid's ink that's outside the cell.
-pub spec fn is_overhang(clipped: Picture, grid: Picture, cell: Cell, left: Int, top: Int) -> Bool {
+pub spec fn is_ink_outside_cell(
+  clipped: Picture,
+  grid: Picture,
+  cell: Cell,
+  left: Int,
+  top: Int,
+) -> Bool {
   clipped.width == grid.width and clipped.height == grid.height and every y in 0..grid.height {
     every x in 0..grid.width {
       clipped.has_ink(x, y) == (grid.has_ink(x, y) and not is_in(cell, x + left, y + top))
@@ -73,7 +79,7 @@ pub spec fn is_aligned(
   left = centered_left(drawing, cell) + nudge.right
   top = baseline_top(drawing, cell) + nudge.down
   is_view_of(picture, drawing.picture, left, top)
-    and is_overhang(clipped, drawing.picture, cell, left, top)
+    and is_ink_outside_cell(clipped, drawing.picture, cell, left, top)
     and is_fair(nudge, drawing, cell)
 }
 

@@ -75,7 +75,7 @@ test "wherever the BBX and the box are, each pixel is in its place and no other 
   expect drawing.grid().width == width and drawing.grid().height == max(ascent + descent, 0)
   expect drawing.descent - drawing.margins.bottom == descent
   expect drawing.picture.ink_count() == bitmap.ink_count()
-  expect drawing.grid().ink_count() + drawing.overhang().ink_count() == bitmap.ink_count()
+  expect drawing.grid().ink_count() + drawing.ink_outside_grid().ink_count() == bitmap.ink_count()
   corner = (drawing.margins.sides + left, drawing.ascent() - bottom - bitmap.height)
   expect bitmap == Picture.traced(bitmap.width, bitmap.height, (x, y) => {
     drawing.picture.has_ink(corner.0 + x, corner.1 + y)

@@ -125,6 +125,9 @@ fn shortened(letter: Drawing) -> Drawing? {
   Drawing { picture, descent: letter.descent }
 }
 
+// The blank rows that may be between a letter and its accent, best first.
+const gaps = [1, 0]
+
 data Layout { drawing: Drawing, lost_rows: Int }
 
 // Rule 13: a letter may lose a quarter of the rows that its ink spans above the baseline.
@@ -140,14 +143,16 @@ fn all_layouts(base: Drawing, marks: [Mark]) -> List<Layout> {
   claim every layout in result { is_within_quarter(layout.lost_rows, base) }
 
   letter = trimmed(base)
-  var heights: List<Drawing> = [letter]
+  var shortenings: List<Drawing> = [letter]  // each is a row shorter than the one before
   for lost_rows in 0..quarter(letter) {
-    invariant every short in heights { letter.picture.height - short.picture.height <= lost_rows }
+    invariant every short in shortenings {
+      letter.picture.height - short.picture.height <= lost_rows
+    }
 
-    heights.push(shortened(heights[heights.size - 1]) else break)
+    shortenings.push(shortened(shortenings[shortenings.size - 1]) else break)
   }
 
-  [1, 0].flat_map(gap => heights.map(short => Layout {
+  gaps.flat_map(gap => shortenings.map(short => Layout {
     drawing: stacked(short, marks, gap),
     lost_rows: letter.picture.height - short.picture.height,
   }))
@@ -164,14 +169,15 @@ fn best_layout(base: Drawing, marks: [Mark], cell: Cell) -> Layout {
     }
 
   layouts = all_layouts(base, marks)
-  least_overhang = layouts.min_by(layout => overhang(layout.drawing, cell))
+  least_outside = layouts.min_by(layout => rows_outside_cell(layout.drawing, cell))
     else panic("there's a layout for each gap")
-  usual = if marks.is_empty() { Layout { drawing: base, lost_rows: 0 } } else { least_overhang }
+  usual = if marks.is_empty() { Layout { drawing: base, lost_rows: 0 } } else { least_outside }
   if align.can_fit(usual.drawing, cell) { return usual }
   layouts.first_where(layout => align.can_fit(layout.drawing, cell)) else usual
 }
 
-fn overhang(drawing: Drawing, cell: Cell) -> Int {
+// How many of a drawing's rows are above or below the cell, while it's on the baseline.
+fn rows_outside_cell(drawing: Drawing, cell: Cell) -> Int {
   max(drawing.ascent() - cell.ascent, 0) + max(drawing.descent - (cell.height - cell.ascent), 0)
 }
 

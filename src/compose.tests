@@ -168,12 +168,12 @@ fn modeled_squeeze(letter: Ladder, accented: Accented, cell: Cell) -> Squeeze {
     cell.width >= 3 and ascent + descent <= cell.height
   })
 
-  least_overhang = squeezes.min_by(squeeze => {
+  least_outside = squeezes.min_by(squeeze => {
     (ascent, descent) = letter.reach(accented, squeeze)
     max(ascent - cell.ascent, 0) + max(descent - (cell.height - cell.ascent), 0)
   }) else panic("there's a squeeze for each gap")
 
-  if whole.has(least_overhang) { least_overhang } else { whole.first() else least_overhang }
+  if whole.has(least_outside) { least_outside } else { whole.first() else least_outside }
 }
 
 test "in every cell, a letter is whole if a shortening would fit, and loses no more than it must" (

@@ -72,7 +72,7 @@ pub fn Drawing.grid(self) -> Picture {
 }
 
 // The picture with only the ink that's outside the grid.
-pub fn Drawing.overhang(self) -> Picture {
+pub fn Drawing.ink_outside_grid(self) -> Picture {
   // Rule 5: each pixel is in the grid or else in this.
   claim result.width == @picture.width and result.height == @picture.height
   claim every y in 0..result.height {

@@ -37,7 +37,7 @@ fn Glyph.new(
     return Glyph {
       picture: lines.resize(kind, grid, cell),
       drawing,
-      clipped: drawing.overhang(),
+      clipped: drawing.ink_outside_grid(),
       parts,
       lost_rows,
       origin,
@@ -79,7 +79,7 @@ pub spec fn is_fitted(glyph: Glyph, char: Char, drawing: Drawing, cell: Cell) ->
         and lines.kind_of(char) == kind
         and glyph.joins == drawing.grid().edges()
         and lines.is_resized(glyph.picture, kind, drawing.grid(), cell)
-        and glyph.clipped == drawing.overhang()
+        and glyph.clipped == drawing.ink_outside_grid()
     }
 }
 
