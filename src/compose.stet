@@ -32,11 +32,12 @@ pub fn compose(char: Char, font: Font, cell: Cell) -> Composed? {
 
   if base.picture.ink_count() == 0 { return none }
   parts = [letter] + marks.map(mark => mark.source)
-  if marks.is_empty() and not is_barely_too_tall(trimmed(base), cell) {
-    return Composed { drawing: base, parts, lost_rows: 0 }
+  Layout { drawing, lost_rows } = if marks.is_empty() {
+    unaccented_layout(base, cell)
+  } else {
+    accented_layout(base, marks, cell)
   }
 
-  Layout { drawing, lost_rows } = best_layout(base, marks, cell)
   Composed { drawing, parts, lost_rows }
 }
 
@@ -96,11 +97,6 @@ fn rows_above_baseline(letter: Drawing) -> Int { min(letter.picture.height, lett
 // The most rows that a trimmed letter may lose.
 fn quarter(letter: Drawing) -> Int { rows_above_baseline(letter) / 4 }
 
-// Whether a trimmed letter is taller than the cell, but by no more than it may lose.
-fn is_barely_too_tall(letter: Drawing, cell: Cell) -> Bool {
-  0 < letter.picture.height - cell.height <= quarter(letter)
-}
-
 // Takes one row out of the longest run of identical rows above the baseline, as a small font does
 // to make room over a capital. Returns none if no row is repeated.
 fn shortened(letter: Drawing) -> Drawing? {
@@ -158,10 +154,36 @@ fn all_layouts(base: Drawing, marks: [Mark]) -> List<Layout> {
   }))
 }
 
-// Chooses the layout that overhangs the cell least, so that the letter stays on the baseline if it
-// can. A letter with no accent stays as it's drawn. But if that would be clipped, the first layout
-// that can be nudged in whole is better.
-fn best_layout(base: Drawing, marks: [Mark], cell: Cell) -> Layout {
+// The best of the layouts that can be nudged in without clipping.
+fn first_whole(layouts: [Layout], cell: Cell) -> Layout? {
+  layouts.first_where(layout => align.can_fit(layout.drawing, cell))
+}
+
+// A letter with no accent, such as the kelvin sign, stays as it's drawn unless shortening saves it
+// from being clipped.
+fn unaccented_layout(base: Drawing, cell: Cell) -> Layout {
+  claim is_within_quarter(result.lost_rows, base)
+  claim if is_barely_too_tall(trimmed(base), cell) {
+    align.fits_somewhere(result.drawing.picture, cell) or every layout in all_layouts(base, []) {
+      not align.fits_somewhere(layout.drawing.picture, cell)
+    }
+  }
+
+  // A letter that's short enough needs no saving. One that's far too tall is left out only for
+  // speed: none of its layouts would fit, and listing a huge letter's takes seconds and gigabytes.
+  as_drawn = Layout { drawing: base, lost_rows: 0 }
+  if not is_barely_too_tall(trimmed(base), cell) { return as_drawn }
+  first_whole(all_layouts(base, []), cell) else as_drawn
+}
+
+// Whether a trimmed letter is taller than the cell, but by no more than it may lose.
+fn is_barely_too_tall(letter: Drawing, cell: Cell) -> Bool {
+  0 < letter.picture.height - cell.height <= quarter(letter)
+}
+
+// Chooses the layout with the fewest rows outside the cell, so that the letter stays on the
+// baseline if it can. But if that would be clipped, one that can be nudged in whole is better.
+fn accented_layout(base: Drawing, marks: [Mark], cell: Cell) -> Layout {
   claim is_within_quarter(result.lost_rows, base)
   claim align.fits_somewhere(result.drawing.picture, cell)
     or every layout in all_layouts(base, marks) {
@@ -171,9 +193,8 @@ fn best_layout(base: Drawing, marks: [Mark], cell: Cell) -> Layout {
   layouts = all_layouts(base, marks)
   least_outside = layouts.min_by(layout => rows_outside_cell(layout.drawing, cell))
     else panic("there's a layout for each gap")
-  usual = if marks.is_empty() { Layout { drawing: base, lost_rows: 0 } } else { least_outside }
-  if align.can_fit(usual.drawing, cell) { return usual }
-  layouts.first_where(layout => align.can_fit(layout.drawing, cell)) else usual
+  if align.can_fit(least_outside.drawing, cell) { return least_outside }
+  first_whole(layouts, cell) else least_outside
 }
 
 // How many of a drawing's rows are above or below the cell, while it's on the baseline.
