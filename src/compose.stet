@@ -6,11 +6,13 @@ import ./cell { Cell, centering }
 import ./font { Drawing, Font }
 import ./picture { Picture, Span }
 
-pub data Composed {
-  drawing: Drawing,
+// How a letter was composed.
+pub data Recipe {
   parts: List<Char>,  // the characters that it was made from, with the letter first
   lost_rows: Int,     // how many rows were taken out of the letter, to make room
 }
+
+pub data Composed { drawing: Drawing, recipe: Recipe }
 
 // An accent's picture, with no blank margin.
 data Mark { source: Char, picture: Picture, accent: Accent }
@@ -38,7 +40,7 @@ pub fn compose(char: Char, font: Font, cell: Cell) -> Composed? {
     accented_layout(base, marks, cell)
   }
 
-  Composed { drawing, parts, lost_rows }
+  Composed { drawing, recipe: Recipe { parts, lost_rows } }
 }
 
 // Splits a character into a letter and its combining marks. The letter keeps any marks that the

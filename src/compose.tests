@@ -19,7 +19,7 @@ fn shown(char: Char, ascent: Int, descent: Int = 0, extra: Str = "") -> Picture?
 }
 
 fn parts_of(char: Char) -> List<Char>? {
-  compose(char, font.parse(parts), Cell { width: 5, height: 9, ascent: 9 })?.parts
+  compose(char, font.parse(parts), Cell { width: 5, height: 9, ascent: 9 })?.recipe.parts
 }
 
 test "each accent goes in its place" {
@@ -138,7 +138,7 @@ test "a letter loses at most a quarter of its rows above the baseline, and its f
   picture = composed.drawing.picture
   stem = List.filled_by(picture.height, y => y).filter(y => picture.has_ink(0, y))
   expect letter.height - stem.size <= letter.quarter()
-  expect letter.height - stem.size == composed.lost_rows
+  expect letter.height - stem.size == composed.recipe.lost_rows
   expect stem.last() == composed.drawing.ascent() + letter.depth() - 1
 }
 
@@ -187,7 +187,7 @@ test "in every cell, a letter is whole if a shortening would fit, and loses no m
       cell = Cell { width, height, ascent: height - descent }
       composed = compose(accented.char, drawings, cell) else panic("the font has the parts")
       squeeze = modeled_squeeze(letter, accented, cell)
-      expect composed.lost_rows == squeeze.lost_rows
+      expect composed.recipe.lost_rows == squeeze.lost_rows
       expect (composed.drawing.ascent(), composed.drawing.descent)
         == letter.reach(accented, squeeze)
     }

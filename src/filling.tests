@@ -38,8 +38,8 @@ test "a composed letter that would be clipped is passed over too" {
 }
 
 test "a font composes as if it lacked what's passed over" {
-  expect filled("", ["chars n ~ ñ\n# # ####"])['ñ'].parts == ['n', '~']
-  expect filled("", ["chars n ~ U+0303\n# # ####"])['ñ'].parts == ['n', '~']
+  expect filled("", ["chars n ~ ñ\n# # ####"])['ñ'].recipe?.parts == ['n', '~']
+  expect filled("", ["chars n ~ U+0303\n# # ####"])['ñ'].recipe?.parts == ['n', '~']
 }
 
 test "a fill font's line is resized, and isn't passed over for its overhang" {

@@ -1,7 +1,7 @@
 // Fits every character that the font draws, or has the parts for, to the cell.
 import ./align { Offset }
 import ./cell { Cell }
-import ./compose
+import ./compose { Recipe }
 import ./font { Drawing, Font }
 import ./lines
 import ./picture { Edges, Picture }
@@ -10,12 +10,11 @@ import ./picture { Edges, Picture }
 pub type Fit = aligned(nudge: Offset) | resized(lines.Kind)
 
 pub type Glyph {
-  pub readonly picture: Picture,   // the size of the cell
-  pub readonly drawing: Drawing,   // as it was before it was fitted
-  pub readonly clipped: Picture,   // the pixels of the drawing that were cut off
-  pub readonly parts: List<Char>,  // what it was composed from, or empty if the font draws it
-  pub readonly lost_rows: Int,     // how much its letter was shortened, if it was composed
-  pub readonly origin: Size,       // 0 for the main font, 1 for the first fill font, and so on
+  pub readonly picture: Picture,  // the size of the cell
+  pub readonly drawing: Drawing,  // as it was before it was fitted
+  pub readonly clipped: Picture,  // the pixels of the drawing that were cut off
+  pub readonly recipe: Recipe?,   // how it was composed, or none if the font draws it
+  pub readonly origin: Size,      // 0 for the main font, 1 for the first fill font, and so on
   pub readonly fit: Fit,
   pub readonly joins: Edges,  // the edges that anything shown for this character has to touch
 }
@@ -24,13 +23,12 @@ pub type Glyph {
 fn Glyph.new(
   char: Char,
   drawing: Drawing,
-  take parts: List<Char>,
-  lost_rows: Int,
   origin: Size,
   cell: Cell,
+  take recipe: Recipe? = none,
 ) -> Glyph {
-  claim is_fitted(result, char, drawing, cell) and result.parts == parts
-  claim result.lost_rows == lost_rows and result.origin == origin
+  claim is_fitted(result, char, drawing, cell)
+  claim result.recipe == recipe and result.origin == origin
 
   if lines.kind_of(char) is some(kind) {
     grid = drawing.grid()
@@ -38,8 +36,7 @@ fn Glyph.new(
       picture: lines.resize(kind, grid, cell),
       drawing,
       clipped: drawing.ink_outside_grid(),
-      parts,
-      lost_rows,
+      recipe,
       origin,
       fit: :resized(kind),
       joins: grid.edges(),
@@ -47,17 +44,10 @@ fn Glyph.new(
   }
 
   align.Aligned { picture, nudge, clipped } = align.align(drawing, cell)
-  Glyph {
-    picture,
-    drawing,
-    clipped,
-    parts,
-    lost_rows,
-    origin,
-    fit: :aligned(nudge),
-    joins: Edges {},
-  }
+  Glyph { picture, drawing, clipped, recipe, origin, fit: :aligned(nudge), joins: Edges {} }
 }
+
+pub fn Glyph.is_composed(self) -> Bool { @recipe is not none }
 
 pub fn Glyph.line_kind(self) -> lines.Kind? {
   if @fit is :resized(kind) { kind } else { none }
@@ -91,12 +81,11 @@ pub proof fn is_whole_if_it_fits(glyph: Glyph, char: Char, drawing: Drawing, cel
   }
 }
 
-pub spec fn is_composed(glyph: Glyph, char: Char, font: Font, cell: Cell) -> Bool {
+pub spec fn is_composition_of(glyph: Glyph, char: Char, font: Font, cell: Cell) -> Bool {
   opaque
   compose.compose(char, font, cell) is some(composed)
     and is_fitted(glyph, char, composed.drawing, cell)
-    and glyph.parts == composed.parts
-    and glyph.lost_rows == composed.lost_rows
+    and glyph.recipe == composed.recipe
 }
 
 pub type Glyphs = Map<Char, Glyph>
@@ -107,8 +96,8 @@ const last_accented: u32 = 0x212b  // the angstrom sign
 
 // Whether the glyph is the font's drawing of the character, or was composed if there's none.
 pub spec fn is_glyph_of(glyph: Glyph, char: Char, font: Font, cell: Cell) -> Bool {
-  drawing = font.get(char) else return is_composed(glyph, char, font, cell)
-  is_fitted(glyph, char, drawing, cell) and glyph.parts.is_empty()
+  drawing = font.get(char) else return is_composition_of(glyph, char, font, cell)
+  is_fitted(glyph, char, drawing, cell) and glyph.recipe is none
 }
 
 // Whether the font draws the character, or can compose it.
@@ -134,7 +123,7 @@ pub fn collect(font: Font, cell: Cell, origin: Size = 0) -> Glyphs {
   var glyphs = Map<Char, Glyph>()
   for code in first_accented..last_accented + 1 {
     invariant every done, glyph in glyphs {
-      is_composed(glyph, done, font, cell) and glyph.origin == origin
+      is_composition_of(glyph, done, font, cell) and glyph.origin == origin
     }
 
     invariant every done: Char {
@@ -144,7 +133,7 @@ pub fn collect(font: Font, cell: Cell, origin: Size = 0) -> Glyphs {
     char = Char.of(code) else panic("the range has no surrogates")
     if font.has(char) { continue }
     if compose.compose(char, font, cell) is some(composed) {
-      glyphs[char] = Glyph(char, composed.drawing, composed.parts, composed.lost_rows, origin, cell)
+      glyphs[char] = Glyph(char, composed.drawing, origin, cell, composed.recipe)
     }
   }
 
@@ -157,10 +146,10 @@ pub fn collect(font: Font, cell: Cell, origin: Size = 0) -> Glyphs {
       _rest.has(done)
         or glyphs.has(done)
           and is_fitted(glyphs[done], done, drawn, cell)
-          and glyphs[done].parts.is_empty()
+          and glyphs[done].recipe is none
     }
 
-    glyphs[char] = Glyph(char, drawing, [], 0, origin, cell)
+    glyphs[char] = Glyph(char, drawing, origin, cell)
   }
 
   glyphs

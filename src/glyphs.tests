@@ -16,10 +16,10 @@ test "the same grid is centered as a hyphen, and stretched as a line" {
 test "only the letters that the font lacks are composed" {
   glyphs = collected("chars n ñ ~\n### #.# ###")
   expect glyphs.keys().sorted() == ['n', '~', 'ñ']
-  expect glyphs['ñ'].parts.is_empty() and glyphs['ñ'].picture == grid("... ... #.#")
+  expect not glyphs['ñ'].is_composed() and glyphs['ñ'].picture == grid("... ... #.#")
 
   composed = collected("chars n ~\n### ###")
-  expect composed['ñ'].parts == ['n', '~'] and composed['ñ'].picture == grid("### ... ###")
+  expect composed['ñ'].recipe?.parts == ['n', '~'] and composed['ñ'].picture == grid("### ... ###")
 }
 
 test "a glyph knows how many pixels it lost" {

@@ -413,7 +413,7 @@ fn DemandRank.new(char: Char, glyph: Glyph, uses: Int) -> DemandRank {
     minus_uses: -uses,
     origin: glyph.origin,
     is_clipped_or_unprintable,
-    is_whole_and_composed: not is_clipped_or_unprintable and not glyph.parts.is_empty(),
+    is_whole_and_composed: not is_clipped_or_unprintable and glyph.is_composed(),
     char,
   }
 }

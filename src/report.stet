@@ -17,7 +17,7 @@ pub fn summary(packing: Packing, glyphs: Glyphs, usage: Usage, fills: [Fill]) ->
   reserved = packing.slots.is_reserved.count(is_reserved => is_reserved)
   shown = shown_chars(packing)
   clipped = shown.count(char => glyphs[char].clipped_count() > 0)
-  composed = shown.count(char => not glyphs[char].parts.is_empty())
+  composed = shown.count(char => glyphs[char].is_composed())
   filled = shown.count(char => glyphs[char].origin > 0)
   printed = usage.values().sum()
   missed = usage.filter((char, _) => packing.entries[char].stand_in is not none).values().sum()
@@ -312,10 +312,10 @@ fn resizing(char: Char, glyph: Glyph, cell: Cell) -> Text? {
 }
 
 fn composition(char: Char, glyph: Glyph) -> Text? {
-  if glyph.parts.is_empty() { return none }
-  sum = "{label(char)} = {glyph.parts.map(part => label(part)).join(" + ")}"
-  if glyph.lost_rows == 0 { return sum }
-  "{sum}, shortened by {glyph.lost_rows.with_noun("row", "rows")}"
+  recipe = try glyph.recipe
+  sum = "{label(char)} = {recipe.parts.map(part => label(part)).join(" + ")}"
+  if recipe.lost_rows == 0 { return sum }
+  "{sum}, shortened by {recipe.lost_rows.with_noun("row", "rows")}"
 }
 
 fn filling_of(char: Char, glyph: Glyph, fills: [Fill]) -> Text? {
