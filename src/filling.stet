@@ -2,7 +2,7 @@
 import ./align
 import ./cell { Cell }
 import ./font { Drawing, Font }
-import ./glyphs { Glyph, Glyphs }
+import ./glyphs { Glyph, Glyphs, Origin }
 import ./lines
 
 pub data Fill { name: Text, font: Font }
@@ -27,7 +27,7 @@ spec fn is_offered(glyph: Glyph, char: Char, font: Font, cell: Cell) -> Bool {
 }
 
 // The glyphs that a fill font can supply.
-fn offered(font: Font, cell: Cell, origin: Size) -> Glyphs {
+fn offered(font: Font, cell: Cell, origin: Origin) -> Glyphs {
   claim every char, glyph in result {
     is_offered(glyph, char, font, cell) and glyph.origin == origin
   }
@@ -55,22 +55,25 @@ fn offered(font: Font, cell: Cell, origin: Size) -> Glyphs {
   offers
 }
 
+spec fn is_after_fill(origin: Origin, at: Int) -> Bool { origin is :fill(index) and index > at }
+
 // Whether each glyph is from the font that it names, and none is taken from a later font when the
 // main one supplies it, or a fill font has a usable drawing of it.
 pub spec fn are_first_choices(found: Glyphs, font: Font, fills: [Fill], cell: Cell) -> Bool {
   (every char, glyph in found {
-    if glyph.origin == 0 {
-      glyphs.is_glyph_of(glyph, char, font, cell)
-    } else {
-      glyph.origin <= fills.size and is_offered(glyph, char, fills[glyph.origin - 1].font, cell)
+    match glyph.origin {
+      :main => glyphs.is_glyph_of(glyph, char, font, cell)
+      :fill(at) => at < fills.size and is_offered(glyph, char, fills[at].font, cell)
     }
   })
     and (every char: Char {
-      if glyphs.supplies(font, char, cell) { found.has(char) and found[char].origin == 0 }
+      if glyphs.supplies(font, char, cell) { found.has(char) and found[char].origin is :main }
     })
     and every at, fill in fills {
       every char, drawing in fill.font {
-        if is_usable(char, drawing, cell) { found.has(char) and found[char].origin <= at + 1 }
+        if is_usable(char, drawing, cell) {
+          found.has(char) and not is_after_fill(found[char].origin, at)
+        }
       }
     }
 }
@@ -89,7 +92,7 @@ fn add_missing(edit found: Glyphs, offers: Glyphs) {
 spec fn first_glyph(char: Char, font: Font, fills: [Fill], count: Int, cell: Cell) -> Glyph? {
   if count <= 0 or count > fills.size { return glyphs.collect(font, cell).get(char) }
   first_glyph(char, font, fills, count - 1, cell)
-    else offered(fills[count - 1].font, cell, count).get(char)
+    else offered(fills[count - 1].font, cell, :fill(count - 1)).get(char)
 }
 
 // Each font is fitted by itself, so a later one has no say in the glyphs of those before it.
@@ -108,7 +111,7 @@ pub fn collect(font: Font, fills: [Fill], cell: Cell) -> Glyphs {
     invariant are_first_choices(found, font, fills[..at], cell)
     invariant every char: Char { found.get(char) == first_glyph(char, font, fills, at, cell) }
 
-    add_missing(edit found, offered(fill.font, cell, at + 1))
+    add_missing(edit found, offered(fill.font, cell, :fill(at)))
   }
 
   found

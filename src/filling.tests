@@ -10,13 +10,13 @@ fn filled(main: Str, fills: [Str], cell: Cell = small) -> Glyphs {
 test "a character comes from the first font that draws it" {
   found = filled("chars a\n#..", ["chars a b\n.#. .#.", "chars a b c\n..# ..# ..#"])
   expect ['a', 'b', 'c'].map(char => (found[char].origin, found[char].picture.row_text(2)))
-    == [(0, "#.."), (1, ".#."), (2, "..#")]
+    == [(:main, "#.."), (:fill(0), ".#."), (:fill(1), "..#")]
 }
 
 test "a font that can compose a letter comes before a later one that draws it" {
-  expect filled("chars n ~\n# #", ["chars ñ\n###"])['ñ'].origin == 0
+  expect filled("chars n ~\n# #", ["chars ñ\n###"])['ñ'].origin == :main
   glyph = filled("chars n\n#", ["chars n ~\n### ##.", "chars ñ\n#"])['ñ']
-  expect glyph.origin == 1 and glyph.picture == grid("##. ... ###")
+  expect glyph.origin == :fill(0) and glyph.picture == grid("##. ... ###")
 }
 
 test "a letter and its accent never come from different fonts" {
@@ -27,14 +27,14 @@ test "a letter and its accent never come from different fonts" {
 
 test "a fill font's character is passed over if it would be clipped, but not if it's only nudged" {
   found = filled("chars m\n####", ["chars m w 漢 j\n# #### #### ##...", "chars w\n#"])
-  expect found['m'].origin == 0 and found['m'].clipped_count() == 1
-  expect found['w'].origin == 2 and not found.has('漢')
+  expect found['m'].origin == :main and found['m'].clipped_count() == 1
+  expect found['w'].origin == :fill(1) and not found.has('漢')
   expect found['j'].picture == grid("... ... ##.")
 }
 
 test "a composed letter that would be clipped is passed over too" {
   found = filled("", ["chars n\n#.\n.#\n#.\nchars ~\n#", "chars ñ\n#"])
-  expect found['n'].origin == 1 and found['ñ'].origin == 2
+  expect found['n'].origin == :fill(0) and found['ñ'].origin == :fill(1)
 }
 
 test "a font composes as if it lacked what's passed over" {
@@ -70,7 +70,7 @@ test "another fill font only adds characters, and none of its letters is clipped
   after = collect(font_of(main), fills, cell)
   for char, glyph in before { expect after[char] == glyph }
   for char, glyph in after {
-    expect before.has(char) == (glyph.origin < 2)
-    expect glyph.origin == 0 or char == '─' or glyph.clipped_count() == 0
+    expect before.has(char) == (glyph.origin is :main | :fill(0))
+    expect glyph.origin == :main or char == '─' or glyph.clipped_count() == 0
   }
 }

@@ -9,12 +9,23 @@ import ./picture { Edges, Picture }
 // How a drawing was made to fit the cell.
 pub type Fit = aligned(nudge: Offset) | resized(lines.Kind)
 
+// Which font a glyph came from. A fill font is given by its index in the list of them.
+pub type Origin = main | fill(Size)
+
+// The font's place in the order that the fonts are tried in.
+pub fn Origin.place(self) -> Int {
+  match self {
+    :main => 0
+    :fill(index) => index + 1
+  }
+}
+
 pub type Glyph {
   pub readonly picture: Picture,  // the size of the cell
   pub readonly drawing: Drawing,  // as it was before it was fitted
   pub readonly clipped: Picture,  // the pixels of the drawing that were cut off
   pub readonly recipe: Recipe?,   // how it was composed, or none if the font draws it
-  pub readonly origin: Size,      // 0 for the main font, 1 for the first fill font, and so on
+  pub readonly origin: Origin,
   pub readonly fit: Fit,
   pub readonly joins: Edges,  // the edges that anything shown for this character has to touch
 }
@@ -23,7 +34,7 @@ pub type Glyph {
 fn Glyph.new(
   char: Char,
   drawing: Drawing,
-  origin: Size,
+  origin: Origin,
   cell: Cell,
   take recipe: Recipe? = none,
 ) -> Glyph {
@@ -107,7 +118,7 @@ pub spec fn supplies(font: Font, char: Char, cell: Cell) -> Bool {
       and compose.compose(char, font, cell) is not none
 }
 
-pub fn collect(font: Font, cell: Cell, origin: Size = 0) -> Glyphs {
+pub fn collect(font: Font, cell: Cell, origin: Origin = :main) -> Glyphs {
   claim every char: Char {
     if supplies(font, char, cell) { result.has(char) }
   }

@@ -284,7 +284,7 @@ data KeepingRank {
   minus_edges: Int,  // the most edges come first, so that one cross usually serves every line
   is_not_stroke: Bool,
   minus_uses: Int,
-  origin: Size,
+  font_place: Int,
   char: Char,
 }
 
@@ -305,7 +305,7 @@ fn keep_back_lines(edit slots: Slots, glyphs: Glyphs, usage: Usage) -> ProofOnly
       minus_edges: -glyph.joins.count(),
       is_not_stroke: kind is not :stroke,
       minus_uses: -(usage.get(char) else 0),
-      origin: glyph.origin,
+      font_place: glyph.origin.place(),
       char,
     }
   })
@@ -398,7 +398,7 @@ fn pooled_uses(glyphs: Glyphs, usage: Usage) -> Map<Picture, Int> {
 // Which character is awarded a slot first. The fields count in this order, and less is better.
 data DemandRank {
   minus_uses: Int,  // of its picture
-  origin: Size,
+  font_place: Int,
   is_clipped_or_unprintable: Bool,
   is_whole_and_composed: Bool,  // it can fall back on its letter
   char: Char,
@@ -411,7 +411,7 @@ fn DemandRank.new(char: Char, glyph: Glyph, uses: Int) -> DemandRank {
     glyph.clipped_count() > 0 or not (char == ' ' or source.is_visible(char))
   DemandRank {
     minus_uses: -uses,
-    origin: glyph.origin,
+    font_place: glyph.origin.place(),
     is_clipped_or_unprintable,
     is_whole_and_composed: not is_clipped_or_unprintable and glyph.is_composed(),
     char,

@@ -18,7 +18,7 @@ pub fn summary(packing: Packing, glyphs: Glyphs, usage: Usage, fills: [Fill]) ->
   shown = shown_chars(packing)
   clipped = shown.count(char => glyphs[char].clipped_count() > 0)
   composed = shown.count(char => glyphs[char].is_composed())
-  filled = shown.count(char => glyphs[char].origin > 0)
+  filled = shown.count(char => glyphs[char].origin is :fill(_))
   printed = usage.values().sum()
   missed = usage.filter((char, _) => packing.entries[char].stand_in is not none).values().sum()
   [
@@ -319,8 +319,8 @@ fn composition(char: Char, glyph: Glyph) -> Text? {
 }
 
 fn filling_of(char: Char, glyph: Glyph, fills: [Fill]) -> Text? {
-  if glyph.origin == 0 { return none }
-  "{label(char)} from {printf.replace_control_chars(fills[glyph.origin - 1].name)}"
+  :fill(at) = glyph.origin else return none
+  "{label(char)} from {printf.replace_control_chars(fills[at].name)}"
 }
 
 fn sharing(packing: Packing) -> List<Text> {

@@ -59,7 +59,7 @@ data LineRank {
   is_other_kind: Bool,           // one of the two is a stroke, and the other isn't
   edge_count: Int,
   difference: Int,  // in pixels
-  origin: Size,
+  font_place: Int,
   char: Char,
 }
 
@@ -78,7 +78,7 @@ fn rank_line(char: Char, line: Glyph, own: Glyph) -> LineRank? {
     is_other_kind: (line.line_kind() == :stroke) != (own.line_kind() == :stroke),
     edge_count: line.picture.edges().count(),
     difference,
-    origin: line.origin,
+    font_place: line.origin.place(),
     char,
   }
 }
