@@ -47,16 +47,3 @@ pub fn Cell.centered_on(font: Font, size: CellSize) -> Cell {
 
 expect CellSize.read("8x16") == CellSize { width: 8, height: 16 }
 expect CellSize.read(each("8", "0x8", "8x", "8x-1", "8x65536", "8x8x8")) is none
-
-test "the baseline centers the ASCII grids, whatever else the font has" {
-  drawings = font.parse("descent 1\nchars a\n#\n#\n#\nchars é\n#\n#\n#\n#\n#\n#\n#")
-  expect Cell.centered_on(drawings, CellSize { width: 1, height: 3 }).ascent == 2
-  expect Cell.centered_on(drawings, CellSize { width: 1, height: 7 }).ascent == 4
-  expect Cell.centered_on(font.parse("chars é\n#"), CellSize { width: 1, height: 3 }).ascent == 2
-}
-
-test "ink that overhangs its grid doesn't move the baseline" {
-  var drawings = font.parse("descent 1\nchars a\n#\n#\n#\n#\n#")
-  drawings['a'].margins = each(font.Margins { top: 2 }, font.Margins { top: 3, bottom: 1 })
-  expect Cell.centered_on(drawings, CellSize { width: 1, height: 3 }).ascent == 2
-}

@@ -1,5 +1,5 @@
 import ./align
-import ./font
+import ./grids
 import ./helpers { Sketch, Small, grid }
 
 const parts = """
@@ -14,12 +14,12 @@ const parts = """
 // What the character looks like in a cell that's 5 wide.
 fn shown(char: Char, ascent: Int, descent: Int = 0, extra: Str = "") -> Picture? {
   cell = Cell { width: 5, height: ascent + descent, ascent }
-  composed = try compose(char, font.parse("{parts}\n{extra}"), cell)
+  composed = try compose(char, grids.parse("{parts}\n{extra}"), cell)
   align.align(composed.drawing, cell).picture
 }
 
 fn parts_of(char: Char) -> List<Char>? {
-  compose(char, font.parse(parts), Cell { width: 5, height: 9, ascent: 9 })?.recipe.parts
+  compose(char, grids.parse(parts), Cell { width: 5, height: 9, ascent: 9 })?.recipe.parts
 }
 
 test "each accent goes in its place" {
@@ -202,6 +202,6 @@ test "a letter that Unicode gives as another, with no accent, is shortened only 
   // It would have to lose more than its quarter, or it's too wide anyway.
   for (width, height) in [(3, 3), (2, 4)] {
     cell = Cell { width, height, ascent: height }
-    expect compose('\u{212a}', font.parse(tall), cell)?.drawing == font.parse(tall)['K']
+    expect compose('\u{212a}', grids.parse(tall), cell)?.drawing == grids.parse(tall)['K']
   }
 }

@@ -1,12 +1,12 @@
-import ./font
 import ./glyphs
+import ./grids
 import ./packing { Request }
 
 const wide_cell = Cell { width: 9, height: 2, ascent: 2 }
 
 // The table is empty, a, empty, ?. Then á falls back on a, and ☃ on the replacement.
 fn example() -> Packing {
-  drawings = font.parse("chars ? a\n#.......# .#.......\n......... ########.")
+  drawings = grids.parse("chars ? a\n#.......# .#.......\n......... ########.")
   request = Request {
     slot_count: 4,
     required: Map.of_pairs([('?', Size(3)), ('a', 1)]),

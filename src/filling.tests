@@ -1,10 +1,11 @@
 import ./font { Drawing, Margins }
+import ./grids
 import ./helpers { Sketch, Small, grid }
 
 const small = Cell { width: 3, height: 3, ascent: 3 }
 
 fn filled(main: Str, fills: [Str], cell: Cell = small) -> Glyphs {
-  collect(font.parse(main), fills.map(text => Fill { name: "", font: font.parse(text) }), cell)
+  collect(grids.parse(main), fills.map(text => Fill { name: "", font: grids.parse(text) }), cell)
 }
 
 test "a character comes from the first font that draws it" {

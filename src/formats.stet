@@ -1,6 +1,7 @@
 // Tells a font's format by its content, and reads it.
 import ./bdf
 import ./font { Font }
+import ./grids
 import ./hex
 import ./source
 
@@ -8,5 +9,5 @@ pub fn parse(file: [u8]) -> Font {
   start = source.without_mark(file).trim_start()
   if start.starts_with("STARTFONT") { return bdf.parse(file) }
   if hex.starts_with_code(start) { return hex.parse(file) }
-  font.parse(file)
+  grids.parse(file)
 }

@@ -7,7 +7,7 @@ test "a format is told by how the file begins, after any blank lines" {
   start = each("", "\n \r\n", "\u{feff}")
   expect parse("{start}{hex_line}\r\n") == hex.parse(hex_line)
   expect parse("{start}STARTFONT 2.1\r\nENDFONT").is_empty()
-  expect parse("{start}chars A\r\n#") == font.parse("chars A\n#")
+  expect parse("{start}chars A\r\n#") == grids.parse("chars A\n#")
 }
 
 test "any other file is read as grids" {

@@ -1,9 +1,10 @@
 import unicode
 import ./font { Margins }
+import ./grids
 import ./helpers { grid }
 
 fn collected(text: Str) -> Glyphs {
-  collect(font.parse(text), Cell { width: 3, height: 3, ascent: 3 })
+  collect(grids.parse(text), Cell { width: 3, height: 3, ascent: 3 })
 }
 
 test "the same grid is centered as a hyphen, and stretched as a line" {

@@ -3,6 +3,7 @@ import ./cell { Cell }
 import ./filling { Fill }
 import ./font { Drawing }
 import ./glyphs as glyph_set
+import ./grids
 import ./required as required_list
 import ./samples
 
@@ -22,7 +23,7 @@ fn packed(
 ) -> Packing {
   var usage = Map<Char, Int>()
   samples.count_line(edit usage, sample, 1)
-  drawings = font.parse(font_text)
+  drawings = grids.parse(font_text)
   height = cell.Side.of(drawings.value_at(0).picture.height) else panic("test fonts are small")
   request = Request {
     slot_count,
@@ -32,7 +33,7 @@ fn packed(
     replacements: ['\u{fffd}', '?'],
   }
 
-  fill_fonts = fills.map(text => Fill { name: "", font: font.parse(text) })
+  fill_fonts = fills.map(text => Fill { name: "", font: grids.parse(text) })
   pack(filling.collect(drawings, fill_fonts, Cell { width: 3, height, ascent: height }), request)
 }
 
@@ -229,7 +230,7 @@ const mixed_font = """
   """
 
 // Collecting takes far longer than packing, so it's done once.
-const mixed = glyph_set.collect(font.parse(mixed_font), Cell { width: 3, height: 3, ascent: 3 })
+const mixed = glyph_set.collect(grids.parse(mixed_font), Cell { width: 3, height: 3, ascent: 3 })
 
 // `counts_for` is the first character of `mixed` with the picture that a use of this one calls for.
 table Printed | char: Char | counts_for: Char {
@@ -393,7 +394,7 @@ test "a block takes the closest block or shade, and other lines the fewest edges
     pictures.push(picture)
   }
 
-  var drawings = font.parse("chars ?\n#####")
+  var drawings = grids.parse("chars ?\n#####")
   for line in Line.all {
     drawings[line.char] = Drawing { picture: pictures[Int(line)], descent: 0 }
   }

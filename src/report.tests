@@ -1,5 +1,6 @@
 import ./font { Drawing, Font, Margins }
 import ./glyphs as glyph_set
+import ./grids
 import ./helpers { Sketch, Small, grid }
 import ./packing { Request }
 import ./samples
@@ -81,12 +82,12 @@ const expected = """
 
 test "the report tells of every kind of change" {
   cell = Cell { width: 3, height: 3, ascent: 3 }
-  expect report_on(font.parse(drawn), cell, slot_count: 6, sample: "nnпWW__ññ☃☃ń!") == expected
+  expect report_on(grids.parse(drawn), cell, slot_count: 6, sample: "nnпWW__ññ☃☃ń!") == expected
 }
 
 test "a letter that lost a row to its accent is reported" {
   cell = Cell { width: 3, height: 6, ascent: 6 }
-  drawings = font.parse("chars O\n###\n#.#\n#.#\n#.#\n###\nchars ? U+0308\n# #.#")
+  drawings = grids.parse("chars O\n###\n#.#\n#.#\n#.#\n###\nchars ? U+0308\n# #.#")
   expect report_on(drawings, cell).contains("\nU+00D6 Ö = U+004F O + U+0308, shortened by 1 row\n")
 }
 
@@ -140,14 +141,14 @@ test "a line's overhang is counted and marked as clipped, and its old size is it
 
 test "a fill font's name can't break its line" {
   cell = Cell { width: 1, height: 1, ascent: 1 }
-  fills = [Fill { name: "a\nb", font: font.parse("chars ?\n#") }]
+  fills = [Fill { name: "a\nb", font: grids.parse("chars ?\n#") }]
   glyph = filling.collect(Map(), fills, cell)['?']
   expect filling_of('?', glyph, fills) == "U+003F ? from a\u{fffd}b"
 }
 
 test "reserved slots are counted once, and listed in order with neighbors joined" {
   text = report_on(
-    font.parse("chars ?\n#"),
+    grids.parse("chars ?\n#"),
     Cell { width: 1, height: 1, ascent: 1 },
     slot_count: 300,
     reserved: [(299, 299), (8, 12), (0, 9), (15, 15), (13, 13), (15, 15), (255, 256)],

@@ -3,10 +3,11 @@ import ./helpers { damaged, mistake_of }
 fn mistake_in(file: [u8]) -> Text { mistake_of(() => parse(file)) }
 
 test "grids stand side by side, and a descent lasts until the next one" {
-  font = parse("// A font\nchars a U+0020\n  #.#  .\n  .#.  .\n\ndescent 1\nchars #\n#\nchars /\n.")
-  expect font.keys() == ['a', ' ', '#', '/']
-  expect "{font['a'].picture}" == "#.# .#." and "{font[' '].picture}" == ". ."
-  expect font.values().map(drawing => drawing.descent) == [0, 0, 1, 1]
+  drawings =
+    parse("// A font\nchars a U+0020\n  #.#  .\n  .#.  .\n\ndescent 1\nchars #\n#\nchars /\n.")
+  expect drawings.keys() == ['a', ' ', '#', '/']
+  expect "{drawings['a'].picture}" == "#.# .#." and "{drawings[' '].picture}" == ". ."
+  expect drawings.values().map(drawing => drawing.descent) == [0, 0, 1, 1]
 }
 
 test "a file from Windows reads the same" {
