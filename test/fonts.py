@@ -1,12 +1,13 @@
 #!/usr/bin/env python3
 """Checks the formats and --fill on fonts of 60,000 characters, by the files that $PROGRAM writes.
 
-It shares no code with the program, and works out the pictures as rules.py does.
+It shares no code with the program, and works out the pictures by model.py.
 """
-import collections, os, random, re, struct, subprocess, sys, time
+import collections, os, random, subprocess, sys, time
 
 sys.dont_write_bytecode = True
-from rules import ALL_LINES, Cell, Drawing, aligned, ink, read_report, read_table, resized
+from model import LINE_DRAWING, Cell, Drawing, aligned, ink, resized
+from outputs import read_lookup, read_report, read_table
 
 rng = random.Random(2)
 
@@ -93,7 +94,7 @@ def fitted(code, font, cell):
     character = font.characters[code]
     rows = box_rows(font, character)
     overhang = character.pixels - ink(rows)
-    if code in ALL_LINES:
+    if code in LINE_DRAWING:
         return resized(code, rows, cell).pixels, len(overhang)
     glyph = aligned(Drawing(rows, font.descent), cell, overhang)
     return glyph.pixels, len(glyph.clipped)
@@ -113,22 +114,20 @@ def check_filling():
         is_main = name == "main.bdf"
         for code in font.characters.keys() - expected.keys():
             pixels, lost = fitted(code, font, cell)
-            if is_main or code in ALL_LINES or lost == 0:
+            if is_main or code in LINE_DRAWING or lost == 0:
                 expected[code] = (pixels, lost, None if is_main else name)
 
         arguments += [name] if is_main else ["--fill", name]
         summary = run(*arguments)
         table = read_table(cell.width, cell.height)
-        _, *lookup = struct.iter_unpack("<II", open("out/lookup.bin", "rb").read())
-        clipped = read_report()[1]
-        report = open("out/report.txt", encoding="utf-8").read()
-        origins = {int(code, 16): name for code, name in re.findall(r"^U\+(\w+)(?: \S)? from (.*)", report, re.M)}
+        report = read_report()
         assert expected == {
-            code: (table[slot], "".join(clipped.get(code, [])).count("x"), origins.get(code)) for code, slot in lookup
+            code: (table[slot], "".join(report.clipped.get(code, [])).count("x"), report.fill_fonts.get(code))
+            for code, slot in read_lookup().slots.items()
         }
-        assert f"(0 composed, {len(clipped)} clipped)" in summary
-        assert summary.splitlines()[3:] == ([] if is_main else [f"From fill fonts: {len(origins)} shown"])
-    assert len(expected) < len(CODES) and set(origins.values()) == {"fill.hex", "fill.bdf"}
+        assert f"(0 composed, {len(report.clipped)} clipped)" in summary
+        assert summary.splitlines()[3:] == ([] if is_main else [f"From fill fonts: {len(report.fill_fonts)} shown"])
+    assert len(expected) < len(CODES) and set(report.fill_fonts.values()) == {"fill.hex", "fill.bdf"}
 
 
 check_formats()

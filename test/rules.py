@@ -4,15 +4,14 @@
 It shares no code with the program. Give it a number of characters to try another size, from 10,000 up,
 so that the font reaches the box characters that the sample prints.
 """
-import collections, functools, os, random, re, struct, subprocess, sys, unicodedata
-from fractions import Fraction
+import collections, functools, os, random, subprocess, sys, unicodedata
+
+sys.dont_write_bytecode = True
+from model import ACUTE, BOXES_AND_BLOCKS, CEDILLA, DOT_BELOW, LINE_DRAWING, Cell, Drawing
+from model import aligned, composed, edges, extent, ink, resized
+from outputs import read_lookup, read_report, read_table
 
 CHARACTERS = int(sys.argv[1]) if len(sys.argv) > 1 else 65_000
-LINES = range(0x2500, 0x25A0)
-STROKES = {*range(0x2500, 0x2571), *range(0x2574, 0x2580), 0x2320, 0x2321, *range(0x239B, 0x23B8)}
-SHADES = {0x2591, 0x2592, 0x2593, 0x1FB90}
-ALL_LINES = {*LINES, 0x2320, 0x2321, *range(0x239B, 0x23BE), *range(0x1FB00, 0x1FBB0)}
-ACUTE, DOT_BELOW, CEDILLA = 0x301, 0x323, 0x327
 ACCENTS = {0x300, ACUTE, 0x302, 0x303, 0x308, DOT_BELOW, CEDILLA}
 
 # These letters are left out of the font. Each has an ASCII letter and one of those accents.
@@ -30,109 +29,11 @@ LACKING = {ord(lacking): ord(lookalike) for lacking, lookalike in ["╔┌", "�
 GROUPS = [range(first, first + 8) for first in range(0x4E00, 0x4E00 + 40 * 8, 8)]
 rng = random.Random(1)
 
-Drawing = collections.namedtuple("Drawing", "rows descent")
-Cell = collections.namedtuple("Cell", "width height ascent")
-Glyph = collections.namedtuple("Glyph", "pixels clipped nudge")
-
-
-def ink(rows):
-    return {(x, y) for y, row in enumerate(rows) for x, pixel in enumerate(row) if pixel == "#"}
-
-
-def edges(pixels, width, height):
-    xs, ys = {x for x, _ in pixels}, {y for _, y in pixels}
-    touched = {"left": 0 in xs, "right": width - 1 in xs, "top": 0 in ys, "bottom": height - 1 in ys}
-    return {edge for edge, is_touched in touched.items() if is_touched}
-
-
-def nudge(positions, room):
-    """The shortest move along one axis that brings all the ink in, or else fills the room with it."""
-    if not positions:
-        return 0
-    flush = [-min(positions), room - 1 - max(positions)]
-    return min(range(min(flush), max(flush) + 1), key=abs)
-
-
-def aligned(drawing, cell, overhang=frozenset()):
-    rows, pixels = drawing.rows, ink(drawing.rows) | overhang
-    left, top = (cell.width - len(rows[0])) // 2, cell.ascent + drawing.descent - len(rows)
-    right = nudge({x + left for x, _ in pixels}, cell.width)
-    down = nudge({y + top for _, y in pixels}, cell.height)
-    moved = {(x, y): (x + left + right, y + top + down) for x, y in pixels}
-    kept = {at: (x, y) for at, (x, y) in moved.items() if 0 <= x < cell.width and 0 <= y < cell.height}
-    return Glyph(frozenset(kept.values()), pixels - kept.keys(), (right, down))
-
-
-def repeated(pixels, width, height, cell):
-    """Draws the pattern at every shift, and takes the one that NOTES.md prefers."""
-    places = [(x, y) for x in range(cell.width) for y in range(cell.height)]
-    shifts = [
-        frozenset((x, y) for x, y in places if ((left + x) % width, (top + y) % height) in pixels)
-        for top in range(height)
-        for left in range(width)
-    ]
-
-    def missing(shifted):
-        return edges(pixels, width, height) - edges(shifted, cell.width, cell.height)
-
-    def rank(shifted):
-        darkness = Fraction(len(shifted), len(places)) - Fraction(len(pixels), width * height)
-        return len(shifted) == len(places), len(missing(shifted)), abs(darkness)
-
-    best = min(shifts, key=rank) if missing(shifts[0]) else shifts[0]
-    x, y = cell.width // 2, cell.height // 2
-    middles = {"left": (0, y), "right": (cell.width - 1, y), "top": (x, 0), "bottom": (x, cell.height - 1)}
-    return best | {middles[edge] for edge in missing(best)}
-
-
-def resized(code, rows, cell):
-    width, height, pixels = len(rows[0]), len(rows), ink(rows)
-
-    def reach(at, size, room):
-        if code not in STROKES:
-            return {at * room // size, *range(at * room // size, (at + 1) * room // size)}
-        middle = sorted([0, at + (room - size) // 2, room - 1])[1]
-        return range(0 if at == 0 else middle, room if at == size - 1 else middle + 1)
-
-    if code in SHADES:
-        return Glyph(repeated(pixels, width, height, cell), set(), (0, 0))
-    spread = {(a, b) for x, y in pixels for a in reach(x, width, cell.width) for b in reach(y, height, cell.height)}
-    return Glyph(frozenset(spread), set(), (0, 0))
-
-
-def extent(pixels):
-    xs, ys = [x for x, _ in pixels], [y for _, y in pixels]
-    return min(xs), min(ys), max(xs) + 1, max(ys) + 1
-
-
-def composed(letter, accent, mark, cell):
-    """Puts the accent on the letter, with a row between them unless that would overhang more, or get it clipped."""
-    pixels, mark_pixels = ink(letter.rows), ink(mark.rows)
-    left, top, right, bottom = extent(pixels)
-    mark_left, mark_top, mark_right, mark_bottom = extent(mark_pixels)
-    across = left - mark_left + (right - left + (accent == ACUTE) - (mark_right - mark_left)) // 2
-
-    def layout(gap):
-        down = {DOT_BELOW: bottom + gap - mark_top, CEDILLA: bottom - mark_top}.get(accent, top - gap - mark_bottom)
-        both = pixels | {(x + across, y + down) for x, y in mark_pixels}
-        first, above, last, below = extent(both)
-        width = len(letter.rows[0])
-        margin = max(0, -first, last - width)
-        rows = ["".join(".#"[(x, y) in both] for x in range(-margin, width + margin)) for y in range(above, below)]
-        return Drawing(rows, letter.descent + below - len(letter.rows))
-
-    def overhang(drawing):
-        ascent = len(drawing.rows) - drawing.descent
-        return max(ascent - cell.ascent, 0) + max(drawing.descent - (cell.height - cell.ascent), 0)
-
-    usual = min(layout(1), layout(0), key=overhang)
-    return next((drawing for drawing in [usual, layout(1), layout(0)] if not aligned(drawing, cell).clipped), usual)
-
 
 def random_drawing(code):
     if code in ACCENTS:
         return Drawing(["....", "." + "".join(rng.choices("#.", k=3)), f".#{rng.choice('#.')}.", "...."], -8)
-    if code in ALL_LINES:  # Sparse, so that each touches only some edges.
+    if code in LINE_DRAWING:  # Sparse, so that each touches only some edges.
         return Drawing(["".join(rng.choices("#.", [1, 15], k=8)) for _ in range(16)], 4)
 
     # Blank margins, and the grid's own size and descent, all bear on where the ink belongs.
@@ -164,7 +65,7 @@ def make_inputs():
         for code, (rows, descent) in font.items():
             file.write(f"descent {descent}\nchars U+{code:04X}\n" + "\n".join(rows) + "\n")
 
-    used = rng.sample(codes[0x80:], 600) + list(range(0x400, 0x420)) + rng.sample(LINES, 40)
+    used = rng.sample(codes[0x80:], 600) + list(range(0x400, 0x420)) + rng.sample(BOXES_AND_BLOCKS, 40)
     used += list(COMPOSABLE)
     rng.shuffle(used)
     sample = rng.choices(used, [1 / (rank + 1) for rank in range(len(used))], k=500_000)
@@ -175,44 +76,6 @@ def make_inputs():
     with open("required.txt", "w") as file:
         file.write("0x20 U+0020..U+007E\n0 U+0401\n1 U+00E9\n")  # U+0401 is A's twin.
     return font, collections.Counter(sample), {code: code for code in range(0x20, 0x7F)} | {0x401: 0, 0xE9: 1}
-
-
-def read_table(width, height):
-    data, row_bytes = open("out/glyphs.bin", "rb").read(), (width + 7) // 8
-    assert len(data) % (height * row_bytes) == 0
-    return [
-        frozenset(
-            (x, y)
-            for y in range(height)
-            for x in range(8 * row_bytes)
-            if data[at + y * row_bytes + x // 8] & 0x80 >> x % 8
-        )
-        for at in range(0, len(data), height * row_bytes)
-    ]
-
-
-def read_report():
-    """Returns each character's stand-in, its drawing if it was clipped, its nudge and its parts."""
-    report = open("out/report.txt", encoding="utf-8").read()
-    stand_ins = {}
-    for first, last, stand_in in re.findall(r"^U\+(\w+)(?:\.\.U\+(\w+)| \S)? -> U\+(\w+)", report, re.M):
-        for code in range(int(first, 16), int(last or first, 16) + 1):
-            stand_ins[code] = int(stand_in, 16)
-    clippings = re.findall(r"^U\+(\w+)(?: \S)? lost .*\n((?:  .*\n)+)", report, re.M)
-    nudges = {}
-    for code, moves in re.findall(r"^U\+(\w+)(?: \S)? moved (.*)", report, re.M):
-        moved = collections.Counter({way: int(far) for far, way in map(str.split, moves.split(" and "))})
-        nudges[int(code, 16)] = (moved["right"] - moved["left"], moved["down"] - moved["up"])
-    sums = re.findall(r"^U\+(\w+) \S = U\+(\w+) \S \+ U\+(\w+)$", report, re.M)
-    parts = {int(code, 16): (int(letter, 16), int(accent, 16)) for code, letter, accent in sums}
-    return stand_ins, {int(code, 16): rows.split() for code, rows in clippings}, nudges, parts
-
-
-def read_reserved():
-    report = open("out/report.txt", encoding="utf-8").read()
-    lines = report.partition("\n== Reserved slots ==\n")[2].partition("\n\n")[0].split()
-    ends = [[int(end, 16) for end in line.split("..")] for line in lines]
-    return [slot for span in ends for slot in range(span[0], span[-1] + 1)]
 
 
 def cell_for(font, width, height, descent):
@@ -232,9 +95,9 @@ def check(font, usage, required, width, height, slots, descent=None, reserved=()
         check=True,
     )
     table = read_table(width, height)
-    (count, replacement), *rows = struct.iter_unpack("<II", open("out/lookup.bin", "rb").read())
-    lookup = dict(rows)
-    stand_ins, clipped, nudges, parts = read_report()
+    replacement, lookup = read_lookup()
+    report = read_report()
+    stand_ins, clipped, nudges, parts = report.stand_ins, report.clipped, report.nudges, report.parts
     cell = cell_for(font, width, height, descent)
     font = font | {
         code: composed(font[letter], accent, font[accent], cell) for code, (letter, accent) in COMPOSABLE.items()
@@ -242,23 +105,23 @@ def check(font, usage, required, width, height, slots, descent=None, reserved=()
 
     @functools.cache
     def glyph(code):
-        return resized(code, font[code].rows, cell) if code in ALL_LINES else aligned(font[code], cell)
+        return resized(code, font[code].rows, cell) if code in LINE_DRAWING else aligned(font[code], cell)
 
-    assert len(table) == slots and count == len(lookup) and rows == sorted(rows)
+    assert len(table) == slots
     assert max(replacement, *lookup.values()) < slots
     for code, slot in required.items():
         assert lookup[code] == slot and code not in stand_ins, hex(code)
 
     # A reserved slot is blank and listed. The font is larger than the table, so all others are in use.
     reserved = {slot for span in reserved for slot in span}
-    assert not any(table[slot] for slot in reserved) and read_reserved() == sorted(reserved)
+    assert not any(table[slot] for slot in reserved) and report.reserved == sorted(reserved)
     assert {replacement, *lookup.values()} == set(range(slots)) - reserved
     pictures = {slot: pixels for slot, pixels in enumerate(table) if slot not in reserved}
     holders = collections.Counter(pictures.values())
 
     for code, (rows, _) in font.items():
         slot = lookup.get(code, replacement)
-        if code in ALL_LINES:
+        if code in LINE_DRAWING:
             assert edges(table[slot], width, height) >= edges(ink(rows), 8, 16), hex(code)
         if code in stand_ins:
             assert stand_ins[code] not in stand_ins and lookup[stand_ins[code]] == slot, hex(code)
@@ -285,7 +148,7 @@ def check(font, usage, required, width, height, slots, descent=None, reserved=()
     kept_back = {replacement, *required.values()}
     most_missed = max(uses for pixels, uses in demand.items() if pixels not in holders)
     undeserved = [slot for slot in pictures if slot not in kept_back and demand[table[slot]] < most_missed]
-    assert len(undeserved) <= 1 and set(undeserved) <= {lookup.get(code) for code in ALL_LINES}
+    assert len(undeserved) <= 1 and set(undeserved) <= {lookup.get(code) for code in LINE_DRAWING}
 
     # Only required characters may hold one picture in two slots.
     assert all(holders[table[slot]] == 1 for slot in pictures if slot not in required.values())
