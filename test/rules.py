@@ -4,7 +4,7 @@
 It shares no code with the program. Give it a number of characters to try another size, from 10,000 up,
 so that the font reaches the box characters that the sample prints.
 """
-import collections, functools, os, random, subprocess, sys, unicodedata
+import collections, os, random, subprocess, sys, unicodedata
 
 sys.dont_write_bytecode = True
 from model import ACUTE, BOXES_AND_BLOCKS, CEDILLA, DOT_BELOW, LINE_DRAWING, Cell, Drawing
@@ -86,81 +86,138 @@ def cell_for(font, width, height, descent):
     return Cell(width, height, ascent + (height - ascent - descent) // 2)
 
 
-def check(font, usage, required, width, height, slots, descent=None, reserved=()):
-    subprocess.run(
-        [os.environ["PROGRAM"], "font.txt", "sample.txt", "--require", "required.txt", "-o", "out"]
-        + ["--cell", f"{width}x{height}", "--slots", str(slots)]
-        + ([] if descent is None else ["--descent", str(descent)])
-        + [f"--reserve={span[0]}..{span[-1]:#x}" for span in reserved],
-        check=True,
-    )
-    table = read_table(width, height)
-    replacement, lookup = read_lookup()
-    report = read_report()
-    stand_ins, clipped, nudges, parts = report.stand_ins, report.clipped, report.nudges, report.parts
-    cell = cell_for(font, width, height, descent)
-    font = font | {
-        code: composed(font[letter], accent, font[accent], cell) for code, (letter, accent) in COMPOSABLE.items()
-    }
+class Run:
+    """One run of the program: what it was given, and what it wrote."""
 
-    @functools.cache
-    def glyph(code):
-        return resized(code, font[code].rows, cell) if code in LINE_DRAWING else aligned(font[code], cell)
+    def __init__(self, font, usage, required, width, height, slots, descent=None, reserved=()):
+        subprocess.run(
+            [os.environ["PROGRAM"], "font.txt", "sample.txt", "--require", "required.txt", "-o", "out"]
+            + ["--cell", f"{width}x{height}", "--slots", str(slots)]
+            + ([] if descent is None else ["--descent", str(descent)])
+            + [f"--reserve={span[0]}..{span[-1]:#x}" for span in reserved],
+            check=True,
+        )
+        self.usage, self.required, self.slot_count = usage, required, slots
+        self.reserved = {slot for span in reserved for slot in span}
+        self.cell = cell_for(font, width, height, descent)
+        self.drawings = font | {
+            code: composed(font[letter], accent, font[accent], self.cell)
+            for code, (letter, accent) in COMPOSABLE.items()
+        }
 
-    assert len(table) == slots
-    assert max(replacement, *lookup.values()) < slots
-    for code, slot in required.items():
-        assert lookup[code] == slot and code not in stand_ins, hex(code)
+        self.table, self.lookup, self.report = read_table(width, height), read_lookup(), read_report()
+        self.unreserved = {slot: pixels for slot, pixels in enumerate(self.table) if slot not in self.reserved}
+        self.shown = {code: self.own_glyph(code) for code in self.drawings if code not in self.report.stand_ins}
 
-    # A reserved slot is blank and listed. The font is larger than the table, so all others are in use.
-    reserved = {slot for span in reserved for slot in span}
-    assert not any(table[slot] for slot in reserved) and report.reserved == sorted(reserved)
-    assert {replacement, *lookup.values()} == set(range(slots)) - reserved
-    pictures = {slot: pixels for slot, pixels in enumerate(table) if slot not in reserved}
-    holders = collections.Counter(pictures.values())
+    def own_glyph(self, code):
+        drawing = self.drawings[code]
+        return resized(code, drawing.rows, self.cell) if code in LINE_DRAWING else aligned(drawing, self.cell)
 
-    for code, (rows, _) in font.items():
-        slot = lookup.get(code, replacement)
-        if code in LINE_DRAWING:
-            assert edges(table[slot], width, height) >= edges(ink(rows), 8, 16), hex(code)
+    def slot_of(self, code):
+        return self.lookup.slots.get(code, self.lookup.replacement)
+
+
+def check_required(run):
+    """Rule 1."""
+    for code, slot in run.required.items():
+        assert run.lookup.slots[code] == slot and code in run.shown, hex(code)
+
+
+def check_table_size(run):
+    """Rule 2."""
+    assert len(run.table) == run.slot_count
+    assert max(run.lookup.replacement, *run.lookup.slots.values()) < run.slot_count
+
+
+def check_pictures(run):
+    """Rule 3, and for a shade, rule 12."""
+    stand_ins = run.report.stand_ins
+    for code in run.drawings:
+        slot = run.slot_of(code)
         if code in stand_ins:
-            assert stand_ins[code] not in stand_ins and lookup[stand_ins[code]] == slot, hex(code)
-            continue
-        assert table[slot] == glyph(code).pixels, hex(code)
-        assert nudges.get(code, (0, 0)) == glyph(code).nudge, hex(code)
-        marked = clipped.get(code, rows)
+            assert stand_ins[code] not in stand_ins and run.lookup.slots[stand_ins[code]] == slot, hex(code)
+        else:
+            assert run.table[slot] == run.shown[code].pixels, hex(code)
+
+
+def check_edges(run):
+    """Rule 4."""
+    for code in run.drawings.keys() & LINE_DRAWING:
+        touched = edges(run.table[run.slot_of(code)], run.cell.width, run.cell.height)
+        assert touched >= edges(ink(run.drawings[code].rows), 8, 16), hex(code)
+
+
+def check_clipping(run):
+    """Rule 5, and the report lists no clipping that didn't happen."""
+    for code, glyph in run.shown.items():
+        rows = run.drawings[code].rows
+        marked = run.report.clipped.get(code, rows)
         assert [row.replace("x", "#") for row in marked] == rows, hex(code)
-        assert ink(rows) - ink(marked) == glyph(code).clipped, hex(code)
+        assert ink(rows) - ink(marked) == glyph.clipped, hex(code)
+    assert all(code in run.shown and run.shown[code].clipped for code in run.report.clipped)
 
-    assert all(code in font and code not in stand_ins and glyph(code).clipped for code in clipped)
-    assert len(parts) > 1 and parts == {code: pair for code, pair in COMPOSABLE.items() if code not in stand_ins}
 
+def check_usage(run):
+    """Rule 6. Besides the required slots and the replacement's, one may be kept back for a line."""
+    held, demand = set(run.unreserved.values()), collections.Counter()
+    for code, uses in run.usage.items():
+        wanted = LACKING.get(code, code)
+        pixels = run.own_glyph(wanted).pixels
+        demand[pixels] += uses
+        assert (wanted in run.report.stand_ins) == (pixels not in held), hex(code)
+    kept_back = {run.lookup.replacement, *run.required.values()}
+    most_missed = max(uses for pixels, uses in demand.items() if pixels not in held)
+    undeserved = {slot for slot, pixels in run.unreserved.items() if demand[pixels] < most_missed} - kept_back
+    assert len(undeserved) <= 1 and undeserved <= {run.lookup.slots.get(code) for code in LINE_DRAWING}
+
+
+def check_reserved(run):
+    """Rules 10 and 11. The font is larger than the table, so every slot that isn't reserved is in use."""
+    assert not any(run.table[slot] for slot in run.reserved) and run.report.reserved == sorted(run.reserved)
+    assert {run.lookup.replacement, *run.lookup.slots.values()} == set(range(run.slot_count)) - run.reserved
+
+
+def check_sharing(run):
+    """Only required characters may hold one picture in two slots."""
+    holders = collections.Counter(run.unreserved.values())
+    assert all(holders[pixels] == 1 for slot, pixels in run.unreserved.items() if slot not in run.required.values())
+
+
+def check_lookalikes(run):
+    """A character that the font lacks shows its lookalike, if that has a slot."""
+    stand_ins = run.report.stand_ins
     for code, lookalike in LACKING.items():
         assert lookalike in stand_ins or stand_ins[code] == lookalike, hex(code)
-        assert lookup.get(code, replacement) == lookup[stand_ins[code]], hex(code)
-
-    # A slot that's neither required nor kept back is in more demand than any picture that lost.
-    demand = collections.Counter()
-    for code, uses in usage.items():
-        wanted = LACKING.get(code, code)
-        demand[glyph(wanted).pixels] += uses
-        assert (wanted in stand_ins) == (glyph(wanted).pixels not in holders), hex(code)
-    kept_back = {replacement, *required.values()}
-    most_missed = max(uses for pixels, uses in demand.items() if pixels not in holders)
-    undeserved = [slot for slot in pictures if slot not in kept_back and demand[table[slot]] < most_missed]
-    assert len(undeserved) <= 1 and set(undeserved) <= {lookup.get(code) for code in LINE_DRAWING}
-
-    # Only required characters may hold one picture in two slots.
-    assert all(holders[table[slot]] == 1 for slot in pictures if slot not in required.values())
+        assert run.slot_of(code) == run.lookup.slots[stand_ins[code]], hex(code)
 
 
-if __name__ == "__main__":
-    inputs = make_inputs()
-    check(*inputs, width=8, height=16, slots=256)
-    check(*inputs, width=6, height=11, slots=128)
-    check(*inputs, width=19, height=24, slots=512)
-    check(*inputs, width=9, height=14, slots=300, descent=3)
+def check_nudges_and_parts(run):
+    """The report says how far each character was nudged, and what each composed letter was made from."""
+    for code, glyph in run.shown.items():
+        assert run.report.nudges.get(code, (0, 0)) == glyph.nudge, hex(code)
+    assert len(run.report.parts) > 1
+    assert run.report.parts == {code: pair for code, pair in COMPOSABLE.items() if code in run.shown}
 
-    # The largest table, with all but a few hundred slots reserved by ranges that overlap and are unsorted.
-    spans = [range(first, first + rng.randint(1, 40)) for first in rng.choices(range(0x80, 65_490), k=16_000)]
-    check(*inputs, width=8, height=16, slots=65_536, reserved=[range(0xFFF8, 0x10000), range(2, 32), *spans])
+
+def check(run):
+    check_required(run)
+    check_table_size(run)
+    check_pictures(run)
+    check_edges(run)
+    check_clipping(run)
+    check_usage(run)
+    check_reserved(run)
+    check_sharing(run)
+    check_lookalikes(run)
+    check_nudges_and_parts(run)
+
+
+inputs = make_inputs()
+check(Run(*inputs, width=8, height=16, slots=256))
+check(Run(*inputs, width=6, height=11, slots=128))
+check(Run(*inputs, width=19, height=24, slots=512))
+check(Run(*inputs, width=9, height=14, slots=300, descent=3))
+
+# The largest table, with all but a few hundred slots reserved by ranges that overlap and are unsorted.
+spans = [range(first, first + rng.randint(1, 40)) for first in rng.choices(range(0x80, 65_490), k=16_000)]
+check(Run(*inputs, width=8, height=16, slots=65_536, reserved=[range(0xFFF8, 0x10000), range(2, 32), *spans]))
