@@ -80,7 +80,7 @@
 ### Options and output
 - Several `--require` lists count as one. If another option but `--fill` or `--reserve` is repeated,
   the last counts.
-- A cell's side is at most 65,535.
+- A font's name, in a message or the report, is its file's name as the command line gave it.
 - The report shows clipping only for characters whose own pictures are in the table.
 - The report lists reserved slots in order and in hex, with neighbors joined into a range. In font.h's
   comments they're "empty".

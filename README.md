@@ -1,25 +1,34 @@
 # Big Font, Small Console
 
-`bigfont` fits a large bitmap font into a hobby kernel's few hundred glyph slots. It aligns every
-glyph to one cell, composes missing accented letters, lets identical pictures share a slot, and
-awards the slots by how often your samples print each picture. The rest get the nearest stand-in.
+A hobby kernel's console can show only a small table of pictures, all of one size. `bigfont` makes that
+table from a large bitmap font and some samples of what your console will print.
+
+It fits each character into a cell of the size that you choose, and builds missing accented letters from
+the font's letters and accents. Characters with the same pixels share a slot in the table, and the slots
+go to the pictures that your samples print most. Any other character is shown by a stand-in, such as e
+for é, and a report tells you which.
+
+## Running it
+From the top of this project, build the program and run it on the example font:
 
     stet build    # writes tmp/main
     tmp/main examples/pebble.txt examples/boot.log --require examples/ascii.txt \
       --cell 6x12 --descent 2 --slots 128 -o tmp/font
 
-This prints a summary, and tmp/font/report.txt has the details:
+This writes four files in tmp/font, and prints a summary:
 
     Slots: 128 of 128 filled
     Characters: 141 shown (13 composed, 1 clipped), 461 substituted
     Samples: 307 printed, 8 substituted
 
-The first operand is the font, and the others are samples of what the console will print, in UTF-8.
+The first file is the font, and any others are samples, in UTF-8. Here `--require` keeps each ASCII
+character in its usual slot. Read tmp/font/report.txt to see what was changed, and include
+tmp/font/font.h in your kernel.
 
-| Option | Default | |
+| Option | Default | What it gives |
 |-|-|-|
 | `-o FOLDER` | | where to write |
-| `--cell WxH` | 8x16 | the size of every glyph |
+| `--cell WxH` | 8x16 | the size of every glyph, up to 65,535 pixels a side |
 | `--descent ROWS` | centers the font | how many of the cell's rows are below the baseline |
 | `--slots N` | 256 | the size of the table, up to 65,536 |
 | `--reserve SLOTS` | | a slot or a range to leave for the kernel; repeat it for more |
@@ -32,8 +41,9 @@ option or a file that can't be read, and with 3 if it can't write.
 
 **Reserved slots** are for a kernel that draws into some slots, or clears its screen with zeros. Name one
 slot, or a range such as `0..31` or `0xF8..0xFF` that includes both ends. They stay blank, and no code
-point is looked up to them, not even a space. The table keeps its size, and the summary begins with a line
-such as `Slots: 224 of 256 filled, 32 reserved`. Requiring a character in a reserved slot is refused.
+point is looked up to them, so even a space needs a slot like any other character. The table keeps its
+size, and the summary begins with a line such as `Slots: 224 of 256 filled, 32 reserved`. Requiring a
+character in a reserved slot is refused.
 
 ## What it reads
 A font may be grids, BDF or Unifont's .hex. Its content tells which, and not its name.
@@ -65,13 +75,14 @@ pixels wide for every 32 digits.
 
 **A BDF font** begins with STARTFONT. If it names a character set, that has to be ISO10646 or ISO8859-1.
 A character's box counts as its grid. It's DWIDTH wide (at least 1), and reaches FONT_ASCENT above the
-baseline and FONT_DESCENT below, with FONTBOUNDINGBOX giving any of those that's missing. An ordinary
-character keeps ink that overhangs its box. A line-drawing one loses it, and is reported as clipped.
+baseline and FONT_DESCENT below, with FONTBOUNDINGBOX giving any of those that's missing. A line-drawing
+character loses any ink that overhangs its box, and is reported as clipped. Other characters keep theirs.
 Sizes and offsets may be up to 1,000 either way.
 
 **Fill fonts** may be in any format. A character comes from the first font that draws it or can compose
-it: the main font, and then the fill fonts in order. A fill font's ordinary character is passed over if
-it would be clipped. With `--fill`, the summary ends with a line such as `From fill fonts: 12 shown`.
+it: the main font, and then the fill fonts in order. A fill font's character is passed over if it would
+be clipped, unless it's for drawing lines. With `--fill`, the summary ends with a line such as
+`From fill fonts: 12 shown`.
 
 **The required characters** are listed after the slot of the first. The others take the next slots.
 
@@ -93,69 +104,41 @@ require your horizontal lines to be there.
 No file is replaced until all four are written. A kill, a crash or a disk fault while they're being put in
 place can still leave some old and some new, so run it again.
 
-## How far it's checked
-**Proved** for every run that isn't refused, from the inputs as they were read to the bytes of glyphs.bin,
-lookup.bin and report.txt. A character's *own picture* is its drawing, fitted to the cell. An *ordinary*
-character is one that isn't for drawing lines. The claims are on `convert`, in src/conversion.stet.
-- The lookup gives each required character its slot, and that slot has its own picture.
-- The table has the number of slots that was asked for. The lookup is sorted, and leads no code point
-  outside the table, even one that it leaves to the replacement.
-- A character shows its own picture, bit for bit, whenever that's in the table. Any other character that
-  the fonts supply or the samples print shows a stand-in that the report names. The rest show the
-  replacement.
-- An ordinary character's own picture is its drawing and no other ink, centered and on the baseline.
-  It's nudged only if it would overhang, and clipped only if that drawing can't fit. If it's in the
-  table, the report marks each pixel that was clipped.
-- A line-drawing character's own picture is its grid, extended, shortened, scaled or repeated. Whatever
-  is shown for it touches every edge that its grid touched. If it's in the table, the report marks each
-  pixel that was outside its box.
-- A shade's own picture is its pattern repeated, with one more pixel for each edge that it would otherwise
-  leave. It starts at the top left corner, if it touches its edges from there.
-- A character comes from the main font if that draws it or can compose it. A fill font's drawing that
-  fits the cell never gives way to a later font's. A filled character is made from one font, and isn't
-  clipped unless it's a line.
-- In the same cell and on the same baseline, adding a fill font never changes the own picture of a
-  character that the fonts before it supply (`earlier_glyphs_stay`, in src/filling.stet).
-- A reserved slot is blank, and the lookup leads no code point to it, even one that it leaves to the
-  replacement.
-- If a slot that isn't reserved is empty, every character that the fonts supply shows its own picture.
-- No picture has a slot while one that's printed more goes without. The exceptions are required
-  characters, the replacement, and lines that are *kept back* to stand in for other lines.
+## Time and memory
+A font of 65,000 characters takes under a second in any format, and one with all of Unicode takes up to
+9 seconds and about 1.3 GB. Memory grows with the characters' boxes, even blank ones: 500 BDF characters
+of 1000x2000 take 2.9 GB.
 
-**Proved** in src/main.stet: the cell, descent, slots and reserved slots that you ask for are the ones used.
-So is whatever was read from your fill fonts, required lists and samples. What's handed over to be saved is
-what `convert` made. Nothing is saved by a run that's refused, or before every input has passed the check
-against overwriting.
+## What's proved, and what's only tested
+These things are **proved** of glyphs.bin, lookup.bin and report.txt, for every run that isn't refused.
+The proofs start once the options and inputs have been read, and end with the bytes that are to be saved.
+- Each required character is in its slot. The table has the size that you asked for, and no code point
+  leads outside it or to a reserved slot. Reserved slots are blank.
+- A character shows its own pixels whenever they're in the table. Any other character of your fonts or
+  samples shows a stand-in that the report names, and the rest show the replacement.
+- Whatever is shown for one of your fonts' line-drawing characters touches every edge that its grid did.
+  A shade keeps its pattern, with at most one pixel added for each edge.
+- Other drawings keep their shape, and are clipped only if they can't fit the cell. The report marks every
+  pixel that's clipped from a character in the table.
+- No picture goes without while an unreserved slot is empty, or holds a picture that's printed less.
+  Required characters, the replacement and lines that stand in for other lines may come first.
+- A fill font never changes the picture of a character that an earlier font supplies, given the same cell
+  and baseline.
 
-**Proved** in src/font.stet: putting a BDF character's bitmap in its box loses no pixel and adds none.
-Reading the bitmap, the box and the offsets from the file is only tested.
+It's also proved that a refused run saves nothing. Most of these claims are on `convert`, in
+src/conversion.stet, and `stet prove --list-claims` lists them all, with some narrower ones.
 
-**Proved** in src/compose.stet, of choosing how to lay out a letter and its accents: the count of rows that
-it takes from the letter is at most a quarter of those that its ink spans above the baseline. The layout
-that's chosen is too large for the cell only if all those that were tried are.
+These things are **only tested**:
+- The command line and the input files are read correctly, and every format gives the same table.
+- The default baseline is right, and characters are moved and lines resized as NOTES.md says.
+- Accented letters are composed correctly. The count of rows to take from a letter is proved to be at most
+  a quarter of those above the baseline, but that just those rows are taken is tested.
+- The right stand-ins and replacement are chosen, a missing character's uses count for the right
+  lookalike, identical pictures take one slot, and ties are settled correctly.
+- A run isn't refused when the table has room.
+- font.h agrees with the two binary files, and the rest of the report is true.
+- The files are written correctly, and an input is recognized if it's one of them.
 
-**Only tested,** which is where those proofs stop:
-- Reading the command line, the fonts, the samples and the required lists. That includes skipping no
-  file, keeping the fill fonts in order, and getting the same table from every format.
-- That identical pictures take just one slot, unless you require them in several, and that no slot holds
-  a picture that no character has.
-- Choosing the replacement.
-- Finding the baseline without `--descent`, and that fill fonts have no say in it.
-- That a letter which a fill font can compose is supplied at all, and is taken before a later font's.
-- The rest of composing: finding the parts, trying every shortening within the quarter that could help,
-  taking no more rows than are needed, and drawing and reporting just the rows that were counted.
-- Choosing a stand-in, and the lookalike that a lacking character's uses count for. How far a nudge
-  goes. Whether a line that isn't a shade is extended or scaled, and how far a shade is shifted. Which
-  slot each picture gets, and who wins a tie.
-- Which lines are kept back, and that none is when a required line can stand in for it.
-- That a run isn't refused when there's room for all that's kept back.
-- All of font.h. test/example.sh compiles it, and compares it with the two binary files.
-- The wording of the report's lines, its counts and its other sections, such as the reserved slots, and
-  that it lists no substitution or clipping that didn't happen.
-- Writing the files, and telling that an input is one of them.
-
-test/rules.py works out the pictures for itself, and checks rules 1 to 6 and 10 to 12 of NOTES.md from the
-written files, on a font of 65,000 characters. test/fonts.py does so for the formats, overhangs and fill
-fonts. A font of that size takes under a second in any format, and one with all of Unicode takes 7 to 9
-seconds and 1.2 GB. Memory grows with the boxes, even blank ones: 500 BDF characters of 1000x2000 take
-2.9 GB.
+Run `stet prove` for the proofs, and `stet test --scripts` for the tests. The Python scripts in test/ work
+out the pictures of large random fonts for themselves, and check the written files against rules 1 to 6
+and 8 to 12 of NOTES.md.
