@@ -118,12 +118,12 @@ The proofs start once the options and inputs have been read, and end with the by
   samples shows a stand-in that the report names, and the rest show the replacement.
 - Whatever is shown for one of your fonts' line-drawing characters touches every edge that its grid did.
   A shade keeps its pattern, with at most one pixel added for each edge.
-- Other drawings keep their shape, and are clipped only if they can't fit the cell. The report marks every
-  pixel that's clipped from a character in the table.
+- A drawing that isn't a line keeps its shape, and is clipped only if it can't fit the cell. The report
+  marks every pixel that's clipped from a character in the table.
 - No picture goes without while an unreserved slot is empty, or holds a picture that's printed less.
-  Required characters, the replacement and lines that stand in for other lines may come first.
-- A fill font never changes the picture of a character that an earlier font supplies, given the same cell
-  and baseline.
+  Required characters, the replacement and lines that can stand in for other lines may come first.
+- In the same cell and on the same baseline, adding a fill font changes no pixel of a character that an
+  earlier font supplies. That character may still lose its slot to a new one.
 
 It's also proved that a refused run saves nothing. Most of these claims are on `convert`, in
 src/conversion.stet, and `stet prove --list-claims` lists them all, with some narrower ones.
